@@ -1,0 +1,96 @@
+// Reads the text files in which fans write down their scraps:
+//
+//     tile: ~ blue water
+//     note: A note is for people, and is skipped.
+//
+//     scrap: Old pier
+//     version: 1.0
+//     source: Ann's screenshot of the fishing contest
+//     ~~=~
+//     ~?=.
+import ./legend
+import ./scrap { Scrap }
+
+pub data Transcript { tiles: List<legend.Entry> = [], scraps: List<Scrap> = [] }
+
+pub data Mistake { line_number: Int, message: Text }
+
+// A scrap that's still being read. Each row has its line number.
+data Draft {
+  line_number: Int,
+  name: Text,
+  version: Text? = none,
+  source: Text? = none,
+  rows: List<(Int, Text)> = [],
+}
+
+pub fn parse(text: Str) -> Transcript {
+  var transcript = Transcript {}, draft: Draft? = none
+  for index, untrimmed in text.trim_prefix("\u{feff}").lines() {
+    line = untrimmed.trim_end()
+    line_number = index + 1
+    if line.is_empty() or line.starts_with("note:") { continue }
+
+    if line.strip_prefix("tile:") is some(rest) {
+      transcript.tiles.push(parse_tile(rest, line_number))
+    } else if line.strip_prefix("scrap:") is some(name) {
+      if draft is some(previous) { transcript.scraps.push(previous.finish()) }
+      draft = Draft { line_number, name: name.trim() }
+    } else {
+      edit current = draft else fail Mistake { line_number, message: "expected `scrap: NAME`" }
+      current.add_line(line, line_number)
+    }
+  }
+
+  if draft is some(last) { transcript.scraps.push(last.finish()) }
+  transcript
+}
+
+fn parse_tile(text: Str, line_number: Int) -> legend.Entry {
+  words = text.words().list()
+  if words.size < 3 or not words.all(word => scrap.is_printable(word)) {
+    fail Mistake { line_number, message: "expected `tile: CHARACTER COLOR NAME`" }
+  }
+
+  chars = words[0].char_list()
+  if chars.size != 1 or not scrap.is_tile(chars[0]) {
+    fail Mistake { line_number, message: "{words[0]} can't stand for a tile" }
+  }
+
+  color = legend.Color.from_name(words[1]) else {
+    names = legend.Color.all.map(known => known.name).join(", ")
+    fail Mistake { line_number, message: "{words[1]} isn't one of the colors: {names}" }
+  }
+
+  legend.Entry { tile: chars[0], color, name: words[2..].join(" ") }
+}
+
+fn Draft.add_line(edit self, line: Str, line_number: Int) {
+  if line.strip_prefix("version:") is some(version) {
+    if @version is not none {
+      fail Mistake { line_number, message: "the scrap has two versions" }
+    }
+
+    @version = version.trim()
+  } else if line.strip_prefix("source:") is some(source) {
+    if @source is not none {
+      fail Mistake { line_number, message: "the scrap has two sources" }
+    }
+
+    @source = source.trim()
+  } else {
+    // Otherwise a forgotten `scrap:` line would glue two screenshots together.
+    if @rows.last() is some((previous, _)) and previous != line_number - 1 {
+      fail Mistake { line_number, message: "a scrap's rows can't have other lines between them" }
+    }
+
+    @rows.push((line_number, line))
+  }
+}
+
+fn Draft.finish(self) -> Scrap {
+  Scrap.new(@name, @version else "", @source else "", @rows.map(row => row.1)) catch flaw {
+    line_number = if flaw.row() is some(row) { @rows[row].0 } else { @line_number }
+    fail Mistake { line_number, message: flaw.message() }
+  }
+}

@@ -1,0 +1,61 @@
+const header = "scrap: Pier\nversion: 1.0\n"
+
+fn mistake_in(text: Str) -> Text {
+  _ = parse(text) catch mistake { return "{mistake.line_number}: {mistake.message}" }
+  "none"
+}
+
+test "a file has tiles and scraps" {
+  transcript = parse("""
+    tile: ~ blue deep water
+    note: From the forum.
+
+    scrap: Old pier
+    version: 1.0
+    source: Ann, 2004
+    ~~=
+    ~?♣
+
+    scrap: Wall
+    version: beta 2
+    #
+    """)
+
+  expect transcript.tiles == [legend.Entry { tile: '~', color: :blue, name: "deep water" }]
+  [pier, wall] = transcript.scraps else panic("expected two scraps")
+  expect pier.name == "Old pier" and pier.version == "1.0" and pier.source == "Ann, 2004"
+  expect pier.lines() == ["~~=", "~?♣"] and pier.rows[1][1] is none
+  expect wall.version == "beta 2" and wall.source == "" and wall.lines() == ["#"]
+}
+
+test "a file from Windows reads the same" {
+  expect parse("\u{feff}scrap: Pier\r\nversion: 1.0\r\n.. \r\n").scraps[0].lines() == [".."]
+}
+
+test "a mistake in a scrap is reported with its line" {
+  expect mistake_in("...") == "1: expected `scrap: NAME`"
+  expect mistake_in("scrap:\nversion: 1\n.") == "1: the scrap has no name"
+  expect mistake_in("\nscrap: Pier\n.") == "2: the scrap has no version"
+  expect mistake_in(header) == "1: the scrap has no rows"
+  expect mistake_in("{header}version: 2\n.") == "3: the scrap has two versions"
+  expect mistake_in("{header}source: a\nsource: b\n.") == "4: the scrap has two sources"
+  expect mistake_in("{header}source: \x1b[2J\n.").contains("control character")
+  expect mistake_in("{header}...\n..") == "4: the row is 2 wide, but the first is 3"
+  expect mistake_in("{header}..\n\n..") == "5: a scrap's rows can't have other lines between them"
+}
+
+test "a mark, a space or a character that isn't one column wide is no tile" {
+  char = each(" ", "\t", "\x1b", "‼", "≠", "森", "\u{301}", "\u{a0}")
+  expect mistake_in("{header}.{char}.").starts_with("3: column 2 isn't a tile")
+}
+
+test "a mistake in the legend is reported with its line" {
+  expect mistake_in("tile: T tree") == "1: expected `tile: CHARACTER COLOR NAME`"
+  expect mistake_in("tile: ? gray fog") == "1: ? can't stand for a tile"
+  expect mistake_in("tile: TT green tree") == "1: TT can't stand for a tile"
+  expect mistake_in("tile: T teal tree").starts_with("1: teal isn't one of the colors: white, ")
+}
+
+test "any lines are either read or refused" (lines: List<Text>) {
+  _ = mistake_in(header + lines.join("\n"))
+}
