@@ -6,7 +6,7 @@ pub type Tile = Char
 
 // These stand on a map where no tile can be shown, so no tile may use them.
 pub const unknown_mark: Char = '?'
-pub const tie_mark: Char = '‼'
+pub const tie_mark: Char = '!'
 pub const change_mark: Char = '≠'
 
 // A tile takes exactly one column, so that the rows of a map line up.

@@ -45,7 +45,7 @@ test "a mistake in a scrap is reported with its line" {
 }
 
 test "a mark, a space or a character that isn't one column wide is no tile" {
-  char = each(" ", "\t", "\x1b", "‼", "≠", "森", "\u{301}", "\u{a0}")
+  char = each(" ", "\t", "\x1b", "!", "≠", "森", "\u{301}", "\u{a0}")
   expect mistake_in("{header}.{char}.").starts_with("3: column 2 isn't a tile")
 }
 

@@ -1,0 +1,143 @@
+// What the sources say about one cell of the world, and what a map may show there.
+import ./scrap { Tile }
+
+// What one scrap shows in the cell. The tile is none if something hid it.
+pub data Reading { piece: Size, version: Text, tile: Tile? }
+
+// What the scraps of one version say.
+pub type Verdict = unseen | agreed(Tile) | majority(Tile) | tied
+
+// What a map shows. `changed` means that versions show different tiles.
+pub type Outcome = unknown | tile(Tile) | tied | changed
+
+pub fn Verdict.tile(self) -> Tile? {
+  match self {
+    :agreed(tile) | :majority(tile) => tile
+    :unseen | :tied => none
+  }
+}
+
+pub fn Outcome.char(self) -> Char {
+  match self {
+    :unknown => scrap.unknown_mark
+    :tile(tile) => tile
+    :tied => scrap.tie_mark
+    :changed => scrap.change_mark
+  }
+}
+
+// How many scraps of a version show this tile.
+spec fn support(readings: [Reading], version: Str, tile: Tile) -> Int {
+  readings.count(reading => reading.version == version and reading.tile == some(tile))
+}
+
+// More scraps of the version show this tile than any other.
+spec fn wins(readings: [Reading], version: Str, tile: Tile) -> Bool {
+  support(readings, version, tile) > 0 and every other: Tile {
+    other == tile or support(readings, version, other) < support(readings, version, tile)
+  }
+}
+
+// Returns the tiles that the scraps of a version show, one for each scrap.
+fn votes(readings: [Reading], version: Str) -> List<Tile> {
+  claim every tile: Tile {
+    result.count(vote => vote == tile) == support(readings, version, tile)
+  }
+
+  readings.filter_map(reading => if reading.version == version { reading.tile } else { none })
+}
+
+fn count_votes(tiles: [Tile]) -> Verdict {
+  first = tiles.first() else return :unseen
+  if tiles.all(tile => tile == first) { return :agreed(first) }
+
+  leader = tiles.max_by(tile => tiles.count(other => other == tile)) else return :unseen
+  lead = tiles.count(other => other == leader)
+  is_tied = tiles.any(tile => tile != leader and tiles.count(other => other == tile) == lead)
+  if is_tied { :tied } else { :majority(leader) }
+}
+
+pub fn verdict(readings: [Reading], version: Str) -> Verdict {
+  // Only the known cells of this version have a say.
+  claim every tile: Tile {
+    (result.tile() == some(tile)) == wins(readings, version, tile)
+  }
+
+  claim (result is :unseen) == readings.all(each => each.version != version or each.tile is none)
+
+  count_votes(votes(readings, version))
+}
+
+// Returns what the map of one version shows.
+pub fn in_version(readings: [Reading], version: Str) -> Outcome {
+  claim every tile: Tile { (result == :tile(tile)) == wins(readings, version, tile) }
+
+  // A version's map never shows a tile that none of its scraps saw.
+  claim if result is :tile(tile) {
+    readings.any(reading => reading.version == version and reading.tile == some(tile))
+  }
+
+  match verdict(readings, version) {
+    :unseen => :unknown
+    :agreed(tile) | :majority(tile) => :tile(tile)
+    :tied => :tied
+  }
+}
+
+// Returns what the combined map shows, which is a tile only if every version that saw the cell
+// settles on it. So one version can't even break another's tie.
+pub fn combined(readings: [Reading]) -> Outcome {
+  claim (result is :unknown) == readings.all(reading => reading.tile is none)
+
+  // A gap is never filled by guessing.
+  claim if result is :tile(tile) { readings.any(reading => reading.tile == some(tile)) }
+
+  // No version is outvoted, however few its scraps are.
+  claim if result is :tile(tile) {
+    every reading in readings {
+      reading.tile is none or wins(readings, reading.version, tile)
+    }
+  }
+
+  // A tile that all the sources agree on is shown.
+  claim if not has_disagreement(readings) {
+    every reading in readings {
+      if reading.tile is some(tile) { result == :tile(tile) }
+    }
+  }
+
+  var shown = Outcome.unknown
+  for reading in readings {
+    if reading.tile is none { continue }
+
+    own = in_version(readings, reading.version)
+    if own is :tied { return :tied }
+    shown = if shown is :unknown or shown == own { own } else { :changed }
+  }
+
+  shown
+}
+
+// Returns the map of one version, or the combined map for none.
+pub fn shown(readings: [Reading], version: Text?) -> Outcome {
+  if version is some(only) { in_version(readings, only) } else { combined(readings) }
+}
+
+// Returns whether two scraps of one version show different tiles.
+pub fn has_conflict(readings: [Reading]) -> Bool {
+  readings.any(a => readings.any(b => a.version == b.version and differ(a, b)))
+}
+
+// Returns whether any two scraps show different tiles, whatever their versions.
+pub fn has_disagreement(readings: [Reading]) -> Bool {
+  readings.any(a => readings.any(b => differ(a, b)))
+}
+
+fn differ(a: Reading, b: Reading) -> Bool {
+  a.tile is not none and b.tile is not none and a.tile != b.tile
+}
+
+// Returns the versions that cover the cell, in order.
+pub fn versions(readings: [Reading]) -> List<Text> {
+  Set.of(readings.map(reading => reading.version)).keys().sorted()
+}

@@ -1,0 +1,54 @@
+// Reads words such as "1T 2?", which are each a version and a tile.
+fn readings_of(words: Str) -> List<Reading> {
+  var readings = List<Reading>()
+  for word in words.words() {
+    char = word.char_list()[1]
+    tile: Tile? = if char == '?' { none } else { char }
+    readings.push(Reading { piece: readings.size, version: word[..1], tile })
+  }
+
+  readings
+}
+
+test "the scraps of one version vote" {
+  expect verdict(readings_of(""), "1") == :unseen
+  expect verdict(readings_of("1T 1T"), "1") == :agreed('T')
+  expect verdict(readings_of("1. 1T 1T"), "1") == :majority('T')
+  expect verdict(readings_of("1. 1T 1# 1T"), "1") == :majority('T')
+  expect verdict(readings_of("1. 1T"), "1") == :tied
+  expect verdict(readings_of("1# 1. 1T 1. 1T"), "1") == :tied
+}
+
+test "unknown cells neither agree nor conflict" {
+  expect combined(readings_of("1? 1?")) == :unknown
+  expect verdict(readings_of("1? 1? 1T"), "1") == :agreed('T')
+  expect combined(readings_of("1? 2T")) == :tile('T')
+  expect not has_conflict(readings_of("1? 1T")) and not has_disagreement(readings_of("1? 2T"))
+}
+
+test "versions never outvote each other" {
+  readings = readings_of("1T 1T 1T 2#")
+  expect in_version(readings, "1") == :tile('T') and in_version(readings, "2") == :tile('#')
+  expect combined(readings) == :changed
+  expect has_disagreement(readings) and not has_conflict(readings)
+  expect combined(readings_of("1T 2# 3T")) == :changed
+}
+
+test "one version doesn't break another's tie, or fill its gap" {
+  expect combined(readings_of("2T 2T 1T 1#")) == :tied
+  expect in_version(readings_of("1? 2T"), "1") == :unknown
+}
+
+test "an outvoted scrap is still a conflict" {
+  readings = readings_of("1T 1T 1# 2T")
+  expect combined(readings) == :tile('T') and has_conflict(readings)
+}
+
+type Small = Int where 0 <= it <= 2
+
+test "the order of the scraps doesn't matter" (picks: List<(Small, Small)>) {
+  readings =
+    readings_of(picks.map(((version, tile)) => "{version}{["T", "#", "?"][tile]} ").join(""))
+  expect combined(readings) == combined(readings.reversed())
+  expect verdict(readings, "1") == verdict(readings.reversed(), "1")
+}
