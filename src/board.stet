@@ -1,0 +1,128 @@
+// Where each scrap lies on the canvas, and which scraps are locked together.
+import ./cell { Reading }
+import ./geometry { Point, Rect }
+import ./scrap { Scrap, Tile }
+
+// The canvas has an edge only so that arithmetic on a position from a file can't overflow.
+pub type Coordinate = Int where -1_000_000_000 <= it <= 1_000_000_000
+
+// A scrap on the canvas, with its top left cell at x and y. Pieces that are locked together have
+// the same group, and a loose piece is a group by itself.
+pub data Piece { scrap: Frozen<Scrap>, x: Coordinate, y: Coordinate, group: Int }
+
+pub fn Piece.area(self) -> Rect {
+  Rect.new(Point { x: @x, y: @y }, @scrap.width, @scrap.rows.size)
+}
+
+// The point has to be in the piece's area.
+pub fn Piece.tile_at(self, point: Point) -> Tile? { @scrap.rows[point.y - @y][point.x - @x] }
+
+// A piece is known by its index here.
+pub type Board { pub readonly pieces: List<Piece> = [] }
+
+pub data OffCanvas {}
+
+pub fn Board.new() -> Board { Board {} }
+
+// Lays scraps out below everything else, each by itself.
+pub fn Board.add(edit self, scraps: [Scrap]) {
+  origin = Point { x: 0, y: 0 }
+  rects = scraps.map(scrap => Rect.new(origin, scrap.width, scrap.rows.size))
+  first_group = @unused_group()
+  var added = List<Piece>()
+  for index, corner in geometry.shelve(rects, @bounds(@everything())) {
+    added.push(Piece {
+      scrap: Frozen.of(scraps[index]),
+      x: Coordinate.of(corner.x) else fail OffCanvas {},
+      y: Coordinate.of(corner.y) else fail OffCanvas {},
+      group: first_group + index,
+    })
+  }
+
+  @pieces.append(added)
+}
+
+fn Board.unused_group(self) -> Int {
+  claim @pieces.all(piece => piece.group < result)
+
+  (@pieces.map(piece => piece.group).max() else 0) + 1
+}
+
+// Moves a whole group, or nothing if some of it would leave the canvas.
+pub fn Board.move_group(edit self, group: Int, shift: Point) {
+  claim @pieces.size == old @pieces.size
+  claim if fails { identical(self, old self) }
+  claim succeeds
+    == (old @pieces).all(piece => piece.group != group or stays_on_canvas(piece, shift))
+  claim if succeeds {
+    every i, before in old @pieces {
+      if before.group == group {
+        @pieces[i].x == before.x + shift.x and @pieces[i].y == before.y + shift.y
+      }
+    }
+  }
+
+  claim is_rigid_motion(old @pieces, @pieces)
+  claim every i, before in old @pieces { before.group == group or @pieces[i] == before }
+
+  if @pieces.any(piece => piece.group == group and not stays_on_canvas(piece, shift)) {
+    fail OffCanvas {}
+  }
+
+  for edit piece in @pieces {
+    if piece.group == group {
+      piece.x += shift.x
+      piece.y += shift.y
+    }
+  }
+}
+
+// The same scraps are in the same groups, and every offset within a group is exactly as it was.
+spec fn is_rigid_motion(before: [Piece], after: [Piece]) -> Bool {
+  after.size == before.size
+    and every i, piece in before {
+      after[i].scrap == piece.scrap and after[i].group == piece.group
+    }
+    and every i, a in before {
+      every j, b in before {
+        if a.group == b.group {
+          after[i].x - after[j].x == a.x - b.x and after[i].y - after[j].y == a.y - b.y
+        }
+      }
+    }
+}
+
+fn stays_on_canvas(piece: Piece, shift: Point) -> Bool {
+  Coordinate.of(piece.x + shift.x) is not none and Coordinate.of(piece.y + shift.y) is not none
+}
+
+pub fn Board.everything(self) -> List<Size> { List.filled_by(@pieces.size, index => index) }
+
+pub fn Board.members(self, group: Int) -> List<Size> {
+  @everything().filter(index => @pieces[index].group == group)
+}
+
+// Returns the smallest rectangle around these pieces, or none if there aren't any.
+pub fn Board.bounds(self, members: [Size]) -> Rect? {
+  var bounds = @pieces[try members.first()].area()
+  for index in members { bounds = bounds.union(@pieces[index].area()) }
+  bounds
+}
+
+// Returns what these pieces show in each cell of the area that any of them covers.
+pub fn Board.survey(self, members: [Size], area: Rect) -> Map<Point, List<Reading>> {
+  var cells = Map<Point, List<Reading>>()
+  for index in members {
+    piece = @pieces[index]
+    covered = piece.area().intersection(area) else continue
+    for y in covered.top..covered.bottom {
+      for x in covered.left..covered.right {
+        point = Point { x, y }
+        reading = Reading { piece: index, version: piece.scrap.version, tile: piece.tile_at(point) }
+        cells.get_or_insert(point, []).push(reading)
+      }
+    }
+  }
+
+  cells
+}
