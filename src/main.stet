@@ -1,6 +1,6 @@
 // lostmap FILE
 //
-// Lists the scraps in FILE.
+// Shows the scraps in FILE on a canvas.
 import cli
 import io
 import screen_io { ScreenIo }
@@ -8,6 +8,8 @@ import system
 import terminal
 import extra/term_ui as ui
 import ./app { App }
+import ./board { Board }
+import ./legend { Legend }
 import ./transcript
 import ./view
 
@@ -19,11 +21,14 @@ Options is cli.Cli { file as "FILE" }
 // How long the program has to finish after a signal such as SIGTERM.
 const time_to_stop = 5s
 
+// Esc and a quick second key are two keys, since nothing here uses Alt.
+const screen_options = ui.Options { uses_mouse: false, uses_alt: false }
+
 // Takes over the terminal, runs the view until it ends, and then puts the terminal back.
 fn run_on_screen(edit app: App) -> ui.Ending {
   (ending, received) = terminal.full_screen(time_to_stop, screen => with ScreenIo = screen.io() {
-    ui.run(edit app, (edit draft, edit provider) => with ui.View = edit provider {
-      view.show(edit draft)
+    ui.run(edit app, screen_options, (edit draft, edit provider) => with ui.View = edit provider {
+      if view.show(edit draft) is :quit { ui.quit() }
     })
   })
 
@@ -43,7 +48,14 @@ fn read_transcript(file: cli.File) -> transcript.Transcript {
 }
 
 fn run(options: Options) -> ui.Ending {
-  var app = App { scraps: read_transcript(options.file).scraps }
+  contents = read_transcript(options.file)
+  var board = Board.new(), legend = Legend.new()
+  board.add(contents.scraps) catch _ { fail Failure { message: "the canvas is full" } }
+  for entry in contents.tiles {
+    legend.add(entry) catch _ { fail Failure { message: "a tile has two names" } }
+  }
+
+  var app = App.new(board, legend)
   run_on_screen(edit app) catch e { fail Failure { message: "can't use the terminal: {e}" } }
 }
 

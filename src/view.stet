@@ -1,14 +1,48 @@
-// What the screen shows, and what each key does.
+// What the screen shows: the canvas, a sidebar, the last message and the main keys.
 import extra/term_ui as ui
+import extra/tui { Style }
 import ./app { App }
+import ./canvas
+import ./keys
 
-pub fn show(edit app: App) {
-  ui.panel(
-    "Scraps",
-    height: :fill,
-    () => for scrap in app.scraps { ui.label("{scrap.name} ({scrap.version})") },
-  )
+const sidebar_width = 32
 
-  if ui.is_pressed(:char('q'), help: "quit") { ui.quit() }
-  ui.key_help()
+// Draws the screen, and returns what a key asked for, if anything.
+pub fn show(edit app: App) -> keys.Request? {
+  var request: keys.Request? = none
+  ui.intercept_keys(event => {
+    :key(key, mods) = event else return false
+
+    // The library looks after Ctrl-C, Ctrl-L and Ctrl-Z.
+    if mods.has_ctrl or mods.has_alt { return false }
+    request = keys.press(edit app, key, mods)
+    true
+  })
+
+  if app.board.pieces.is_empty() {
+    ui.panel("Lost Game Map Assembler", height: :fill, () => ui.text("There are no scraps."))
+  } else {
+    ui.row(height: :fill, () => {
+      ui.panel(
+        "Canvas",
+        width: :fill,
+        () => ui.canvas((edit frame) => canvas.draw(edit frame, app)),
+      )
+      ui.column(width: :fixed(sidebar_width), () => scrap_list(app))
+    })
+  }
+
+  ui.label(app.message, style: Style { bold: true })
+  ui.label("arrows slide  Tab next  q quit", style: Style { dim: true })
+  request
+}
+
+fn scrap_list(app: App) {
+  pieces = app.board.pieces
+  ui.panel("Scraps", height: :fill, () => {
+    _ = ui.list("scraps", pieces.size, app.selected, index => ui.row(gap: 1, () => {
+      ui.label(pieces[index].scrap.name, width: :fill)
+      ui.label(pieces[index].scrap.version, width: :at_most(8))
+    }))
+  })
 }

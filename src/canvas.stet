@@ -1,0 +1,91 @@
+// Draws the scraps where they lie.
+import extra/tui { Color, Frame, Style }
+import ./app { App }
+import ./board { Board }
+import ./cell { Reading }
+import ./geometry { Point, Rect }
+import ./legend { Legend }
+import ./scrap { Tile }
+
+// Each cell has a background of its own, so that the colors work on light terminals too.
+const other_background: Color = :numbered(234)
+const group_background: Color = :numbered(237)
+const selected_background: Color = :numbered(17)
+const agreement_background: Color = :numbered(22)
+const unknown_color: Color = :numbered(243)
+
+pub const conflict_style = Style { color: :numbered(231), background: :numbered(160), bold: true }
+pub const change_style = Style { color: :numbered(231), background: :numbered(91), bold: true }
+
+pub fn draw(edit frame: Frame, app: App) {
+  board = app.board
+
+  // Two columns make a cell about square, and leave room for a mark beside its tile.
+  cell_width = if app.is_zoomed_out { 1 } else { 2 }
+  across = frame.columns / cell_width
+  corner = app.camera.minus(Point { x: across / 2, y: frame.rows / 2 })
+  visible = Rect.new(corner, across, frame.rows)
+
+  draw_names(edit frame, board, app.selected, visible, cell_width)
+  for point, readings in board.survey(board.everything(), visible) {
+    (text, style) = appearance(app, board, readings)
+    frame.put((point.x - corner.x) * cell_width, point.y - corner.y, text, style)
+  }
+}
+
+// Tiles are drawn over these, so a name shows only where there's room for it.
+fn draw_names(edit frame: Frame, board: Board, selected: Size, visible: Rect, cell_width: Size) {
+  for index, piece in board.pieces {
+    if piece.area().intersection(visible) is none { continue }
+    if index != selected and board.members(piece.group).size > 1 { continue }
+
+    name = tui.truncate(piece.scrap.name, piece.scrap.width * cell_width)
+    style = if index == selected { Style { reverse: true } } else { Style { dim: true } }
+    frame.put((piece.x - visible.left) * cell_width, piece.y - visible.top - 1, name, style)
+  }
+}
+
+// A disagreement has a mark as well as a color, for terminals that show no colors.
+fn appearance(app: App, board: Board, readings: [Reading]) -> (Text, Style) {
+  outcome = cell.combined(readings)
+  (mark, style) = if cell.has_conflict(readings) {
+    (scrap.tie_mark, conflict_style)
+  } else if cell.has_disagreement(readings) {
+    (scrap.change_mark, change_style)
+  } else {
+    (' ', calm_style(app, board, readings, outcome))
+  }
+
+  text = if not app.is_zoomed_out {
+    "{outcome.char()}{mark}"
+  } else {
+    "{if mark == ' ' { outcome.char() } else { mark }}"
+  }
+
+  (text, style)
+}
+
+fn calm_style(app: App, board: Board, readings: [Reading], outcome: cell.Outcome) -> Style {
+  group = board.pieces[app.selected].group
+  is_selected = readings.any(reading => reading.piece == app.selected)
+  known = readings.filter(reading => reading.tile is not none)
+  known_in_group = known.count(reading => board.pieces[reading.piece].group == group)
+  background = if 0 < known_in_group < known.size {
+    agreement_background
+  } else if is_selected {
+    selected_background
+  } else if readings.any(reading => board.pieces[reading.piece].group == group) {
+    group_background
+  } else {
+    other_background
+  }
+
+  color = if outcome is :tile(tile) { tile_color(app.legend, tile) } else { unknown_color }
+  Style { color, background, bold: is_selected }
+}
+
+// A tile that isn't in the legend still gets a color, to help the eye.
+fn tile_color(known: Legend, tile: Tile) -> Color {
+  color = known.entries.get(tile)?.color else legend.Color.all[Int(tile) % legend.Color.all.size]
+  :numbered(color.terminal_number)
+}

@@ -1,0 +1,47 @@
+// What each key does.
+import extra/tui { Key, Mods }
+import ./app { App }
+import ./board { OffCanvas }
+import ./geometry { Point }
+
+// How many cells a direction moves with Shift.
+const stride = 5
+
+// What a key asks of the world outside the app.
+pub type Request = quit
+
+pub fn press(edit app: App, key: Key, mods: Mods) -> Request? {
+  if key == :char('q') { return :quit }
+
+  app.message.clear()
+  match key {
+    :char('o') => app.is_zoomed_out = not app.is_zoomed_out
+    _ if app.board.pieces.is_empty() => {}
+    else => arrange(edit app, key, mods) catch OffCanvas {} {
+      app.message = "That would go past the edge of the canvas."
+    }
+  }
+
+  app.follow()
+  none
+}
+
+fn arrange(edit app: App, key: Key, mods: Mods) {
+  if direction(key, mods) is some(shift) { return app.slide(shift) }
+
+  if key is :tab {
+    app.select_next(if mods.has_shift { -1 } else { 1 })
+  }
+}
+
+fn direction(key: Key, mods: Mods) -> Point? {
+  is_long = mods.has_shift or key is :char('H' | 'J' | 'K' | 'L')
+  step = if is_long { stride } else { 1 }
+  match key {
+    :left | :char('h' | 'H') => Point { x: -step, y: 0 }
+    :right | :char('l' | 'L') => Point { x: step, y: 0 }
+    :up | :char('k' | 'K') => Point { x: 0, y: -step }
+    :down | :char('j' | 'J') => Point { x: 0, y: step }
+    else => none
+  }
+}

@@ -1,0 +1,42 @@
+// A Session runs the view with no terminal.
+import ./fixtures { board_of, positions }
+import ./legend { Legend }
+
+const right = "\x1b[C"
+const shift_down = "\x1b[1;2B"
+const shift_tab = "\x1b[Z"
+
+fn app_of(layout: [(Str, Str, Int, Int)]) -> App { App.new(board_of(layout), Legend.new()) }
+
+// Types the keys, and returns the text on the screen.
+fn type_keys(edit app: App, typed: Str) -> Text {
+  var session = ui.Session.new((80, 24))
+  session.send_keys(typed, uses_alt: false)
+  session.render((edit provider) => with ui.View = edit provider { _ = show(edit app) }).text()
+}
+
+test "arrows and letters slide the selected scrap" {
+  var app = app_of([("1", "ab", 0, 0), ("1", "cd", 0, 3)])
+  expect type_keys(edit app, "{right}l{shift_down}k").contains("a b")
+  expect positions(app.board) == [(2, 4), (0, 3)]
+  _ = type_keys(edit app, "\tH{shift_tab}j")
+  expect positions(app.board) == [(2, 5), (-5, 3)]
+}
+
+test "the canvas follows the selected scrap" {
+  var app = app_of([("1", "ab", 0, 0), ("1", "cd", 500, -500)])
+  expect not type_keys(edit app, "").contains("c d")
+  expect type_keys(edit app, "\t").contains("c d")
+  expect type_keys(edit app, "o").contains("cd")
+}
+
+test "conflicts and changes are marked, and unknown cells aren't" {
+  var app = app_of([("1", "abc?e", 0, 0), ("1", "aX?d?", 0, 0), ("2", "??Y??", 0, 0)])
+  expect type_keys(edit app, "").contains("a !!≠≠d e")
+  expect type_keys(edit app, "o").contains("a!≠de")
+}
+
+test "a scrap stops at the edge of the canvas" {
+  var app = app_of([("1", "ab", 1_000_000_000, 0)])
+  expect type_keys(edit app, "l").contains("past the edge")
+}
