@@ -2,6 +2,8 @@
 import ./board { Board, Piece }
 import ./geometry { Point }
 import ./legend { Legend }
+import ./overlap { Contact }
+import ./rarity { Rarity }
 
 // How far the point of interest may stray from the middle of the screen before the canvas scrolls.
 const slack = Point { x: 5, y: 4 }
@@ -9,6 +11,7 @@ const slack = Point { x: 5, y: 4 }
 pub data App {
   board: Board,
   legend: Legend,
+  rarity: Rarity,
   // A piece of the board, unless the board is empty.
   selected: Size = 0,
   // The cell in the middle of the screen.
@@ -19,12 +22,15 @@ pub data App {
 }
 
 pub fn App.new(take board: Board, take legend: Legend) -> App {
-  var app = App { board, legend }
+  rarity = Rarity.new(board)
+  var app = App { board, legend, rarity }
   app.follow()
   app
 }
 
 pub fn App.piece(self) -> Piece { @board.pieces[@selected] }
+
+pub fn App.contact(self) -> Contact? { overlap.best_contact(@board, @piece().group, @rarity) }
 
 // Scrolls the canvas just enough to keep the point of interest near the middle.
 pub fn App.follow(edit self) {

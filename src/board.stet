@@ -109,6 +109,12 @@ pub fn Board.bounds(self, members: [Size]) -> Rect? {
   bounds
 }
 
+// Returns whether a piece covers a cell that one of the others does.
+pub fn Board.overlaps(self, index: Size, others: [Size]) -> Bool {
+  area = @pieces[index].area()
+  others.any(other => @pieces[other].area().intersection(area) is not none)
+}
+
 // Returns what these pieces show in each cell of the area that any of them covers.
 pub fn Board.survey(self, members: [Size], area: Rect) -> Map<Point, List<Reading>> {
   var cells = Map<Point, List<Reading>>()

@@ -1,14 +1,4 @@
-// Reads words such as "1T 2?", which are each a version and a tile.
-fn readings_of(words: Str) -> List<Reading> {
-  var readings = List<Reading>()
-  for word in words.words() {
-    char = word.char_list()[1]
-    tile: Tile? = if char == '?' { none } else { char }
-    readings.push(Reading { piece: readings.size, version: word[..1], tile })
-  }
-
-  readings
-}
+import ./fixtures { readings_of }
 
 test "the scraps of one version vote" {
   expect verdict(readings_of(""), "1") == :unseen

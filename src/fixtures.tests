@@ -1,5 +1,6 @@
-// Short ways to make scraps and boards in tests.
+// Short ways to make scraps, boards and readings in tests.
 import ./board { Board }
+import ./cell { Reading }
 import ./geometry { Point }
 import ./scrap { Scrap }
 
@@ -22,4 +23,16 @@ pub fn board_of(layout: [(Str, Str, Int, Int)]) -> Board {
 
 pub fn positions(board: Board) -> List<(Int, Int)> {
   board.pieces.map(piece => (Int(piece.x), Int(piece.y)))
+}
+
+// Reads words such as "1T 2?", which are each a version and a tile.
+pub fn readings_of(words: Str) -> List<Reading> {
+  var readings = List<Reading>()
+  for word in words.words() {
+    char = word.char_list()[1]
+    tile: Char? = if char == '?' { none } else { char }
+    readings.push(Reading { piece: readings.size, version: word[..1], tile })
+  }
+
+  readings
 }

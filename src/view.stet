@@ -4,6 +4,7 @@ import extra/tui { Style }
 import ./app { App }
 import ./canvas
 import ./keys
+import ./sidebar
 
 const sidebar_width = 32
 
@@ -28,21 +29,11 @@ pub fn show(edit app: App) -> keys.Request? {
         width: :fill,
         () => ui.canvas((edit frame) => canvas.draw(edit frame, app)),
       )
-      ui.column(width: :fixed(sidebar_width), () => scrap_list(app))
+      ui.column(width: :fixed(sidebar_width), () => sidebar.show(app))
     })
   }
 
   ui.label(app.message, style: Style { bold: true })
   ui.label("arrows slide  Tab next  q quit", style: Style { dim: true })
   request
-}
-
-fn scrap_list(app: App) {
-  pieces = app.board.pieces
-  ui.panel("Scraps", height: :fill, () => {
-    _ = ui.list("scraps", pieces.size, app.selected, index => ui.row(gap: 1, () => {
-      ui.label(pieces[index].scrap.name, width: :fill)
-      ui.label(pieces[index].scrap.version, width: :at_most(8))
-    }))
-  })
 }

@@ -40,3 +40,11 @@ test "a scrap stops at the edge of the canvas" {
   var app = app_of([("1", "ab", 1_000_000_000, 0)])
   expect type_keys(edit app, "l").contains("past the edge")
 }
+
+test "the sidebar says how well an overlap matches" {
+  var app = app_of([("1", "..A#", 0, 0), ("1", ".A..", 2, 0)])
+  expect type_keys(edit app, "").contains("0 agree  2!  0≠  score -80")
+  screen = type_keys(edit app, "l")
+  expect screen.contains("On B") and screen.contains("2 agree  1!") and screen.contains("Rarest: A")
+  expect type_keys(edit app, "j").contains("It overlaps no other group.")
+}

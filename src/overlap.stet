@@ -1,0 +1,137 @@
+// How well two groups match where one lies on the other.
+import ./board { Board }
+import ./cell { Reading }
+import ./rarity { Rarity }
+import ./scrap { Tile }
+
+// How two groups compare in one cell.
+pub type Match = no_evidence | agreement | conflict | change
+
+// The game itself may explain a change, so it costs less than a conflict, which is someone's error.
+const conflict_cost = 40
+const change_cost = 20
+
+pub fn compare(ours: [Reading], theirs: [Reading]) -> Match {
+  // Unknown cells never count as agreement or conflict.
+  claim (result is :no_evidence)
+    == (ours.all(a => a.tile is none) or theirs.all(b => b.tile is none))
+  claim if result is :agreement {
+    ours.any(a => theirs.any(b => a.tile is not none and a.tile == b.tile))
+  }
+
+  // Nor do different versions ever conflict.
+  claim if result is :conflict {
+    ours.any(
+      a => theirs.any(
+        b => a.version == b.version
+          and a.tile is not none
+          and b.tile is not none
+          and a.tile != b.tile
+      )
+    )
+  }
+
+  // Between two single scraps, that leaves no choice.
+  claim if ours is [a] and theirs is [b] and a.tile is not none and b.tile is not none {
+    if a.tile == b.tile {
+      result is :agreement
+    } else if a.version == b.version {
+      result is :conflict
+    } else {
+      result is :change
+    }
+  }
+
+  if not is_known(ours) or not is_known(theirs) { return :no_evidence }
+  if ours.any(reading => contradict(ours, theirs, reading.version)) { return :conflict }
+  if ours.any(reading => shows(theirs, reading.tile)) { :agreement } else { :change }
+}
+
+fn is_known(readings: [Reading]) -> Bool { readings.any(reading => reading.tile is not none) }
+
+fn shows(readings: [Reading], tile: Tile?) -> Bool {
+  tile is not none and readings.any(reading => reading.tile == tile)
+}
+
+// Returns whether both sides saw the cell in this version, and have no tile in common there. So a
+// dispute inside one group isn't held against a newcomer that takes a side.
+fn contradict(ours: [Reading], theirs: [Reading], version: Str) -> Bool {
+  ours.any(a => is_witness(a, version))
+    and theirs.any(b => is_witness(b, version))
+    and not ours.any(
+      a => is_witness(a, version) and theirs.any(b => b.version == version and b.tile == a.tile)
+    )
+}
+
+fn is_witness(reading: Reading, version: Str) -> Bool {
+  reading.version == version and reading.tile is not none
+}
+
+// The sum of an overlap's cells. Each counts once, however many scraps cover it.
+pub data Tally {
+  agreements: Int = 0,
+  conflicts: Int = 0,
+  changes: Int = 0,
+  score: Int = 0,
+  // The rarest tile that the two sides agree on.
+  best_tile: Tile? = none,
+}
+
+pub fn Tally.add(edit self, ours: [Reading], theirs: [Reading], rarity: Rarity) {
+  // A cell that's unknown on either side changes neither the counts nor the score.
+  claim if ours.all(a => a.tile is none) or theirs.all(b => b.tile is none) { self == old self }
+
+  match compare(ours, theirs) {
+    :no_evidence => {}
+    :conflict => {
+      @conflicts += 1
+      @score -= conflict_cost
+    }
+    :change => {
+      @changes += 1
+      @score -= change_cost
+    }
+    :agreement => {
+      common =
+        ours.filter_map(reading => if shows(theirs, reading.tile) { reading.tile } else { none })
+      tile = common.max_by(each => rarity.weight(each)) else panic("they have a tile in common")
+      @agreements += 1
+      @score += rarity.weight(tile)
+      if @best_tile is some(best) and rarity.weight(best) >= rarity.weight(tile) { return }
+      @best_tile = tile
+    }
+  }
+}
+
+// Compares two sets of pieces where they lie now.
+pub fn tally(board: Board, ours: [Size], theirs: [Size], rarity: Rarity) -> Tally {
+  var total = Tally {}
+  their_area = board.bounds(theirs) else return total
+  area = board.bounds(ours)?.intersection(their_area) else return total
+  their_cells = board.survey(theirs, area)
+  for point, readings in board.survey(ours, area) {
+    total.add(readings, their_cells.get(point) else continue, rarity)
+  }
+
+  total
+}
+
+// Another group that a group overlaps, named by one of its pieces.
+pub data Contact { piece: Size, tally: Tally }
+
+// Returns the best match among the groups that this one overlaps. One that agrees somewhere comes
+// first, since only that can be locked.
+pub fn best_contact(board: Board, group: Int, rarity: Rarity) -> Contact? {
+  ours = board.members(group)
+  var touched = Map<Int, Size>()
+  for index, piece in board.pieces {
+    if piece.group != group and board.overlaps(index, ours) { touched[piece.group] = index }
+  }
+
+  contacts = touched.map((other, piece) => Contact {
+    piece,
+    tally: tally(board, ours, board.members(other), rarity),
+  })
+
+  contacts.max_by(contact => (contact.tally.agreements > 0, contact.tally.score))
+}

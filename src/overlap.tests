@@ -1,0 +1,32 @@
+import ./fixtures { board_of, readings_of }
+
+fn contact_of(layout: [(Str, Str, Int, Int)]) -> Contact? {
+  board = board_of(layout)
+  best_contact(board, board.pieces[0].group, Rarity.new(board))
+}
+
+test "a cell of one group is compared with a cell of another" {
+  expect compare(readings_of("1?"), readings_of("1?")) == :no_evidence
+  expect compare(readings_of("1T"), readings_of("2T")) == :agreement
+  expect compare(readings_of("1T"), readings_of("1# 1T")) == :agreement
+  expect compare(readings_of("1T"), readings_of("1? 2#")) == :change
+  expect compare(readings_of("1T"), readings_of("1# 2T 2T")) == :conflict
+}
+
+test "an overlap counts each kind of cell, and leaves out the unknown ones" {
+  contact = contact_of([("1", "..A#?.?", 0, 0), ("1", "..A..??", 0, 0)]) else panic("they overlap")
+
+  // Of the ten known cells, seven are grass, which weighs 2, and two are A, which weighs 13.
+  expect contact.tally
+    == Tally { agreements: 3, conflicts: 1, score: 2 + 2 + 13 - 40, best_tile: 'A' }
+}
+
+test "a difference between versions is a change, and not a conflict" {
+  contact = contact_of([("1", "ab", 0, 0), ("2", "ac", 0, 0)]) else panic("they overlap")
+  expect contact.tally.changes == 1 and contact.tally.conflicts == 0
+}
+
+test "the best contact is one that agrees" {
+  expect contact_of([("1", "abc", 0, 0), ("1", "abc", 3, 0)]) is none
+  expect contact_of([("1", "abc", 0, 0), ("1", "?", 0, 0), ("1", "xc", 1, 0)])?.piece == 2
+}

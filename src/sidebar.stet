@@ -1,0 +1,58 @@
+// The panels beside the canvas.
+import extra/term_ui as ui
+import extra/tui { Run, Style }
+import ./app { App }
+import ./canvas
+import ./overlap { Tally }
+import ./scrap
+
+const muted = Style { dim: true }
+
+pub fn show(app: App) {
+  scrap_list(app)
+  selection(app)
+}
+
+fn scrap_list(app: App) {
+  pieces = app.board.pieces
+  ui.panel("Scraps", height: :fill, () => {
+    _ = ui.list("scraps", pieces.size, app.selected, index => ui.row(gap: 1, () => {
+      ui.label(pieces[index].scrap.name, width: :fill)
+      ui.label(pieces[index].scrap.version, width: :at_most(8))
+    }))
+  })
+}
+
+fn selection(app: App) {
+  scrap = app.piece().scrap
+  ui.panel("Selected", height: :fixed(10), () => {
+    ui.label(scrap.name, style: Style { bold: true })
+    ui.label("Version {scrap.version}, {scrap.width} by {scrap.rows.size}")
+    ui.label(scrap.source, style: muted)
+    ui.separator()
+    if app.contact() is some(contact) {
+      ui.label("On {app.board.pieces[contact.piece].scrap.name}")
+      show_tally(app, contact.tally)
+    } else {
+      ui.text("It overlaps no other group.", style: muted)
+    }
+  })
+}
+
+fn show_tally(app: App, tally: Tally) {
+  ui.styled_text([
+    Run { text: "{tally.agreements} agree  " },
+    count_run(tally.conflicts, scrap.tie_mark, canvas.conflict_style),
+    Run { text: "  " },
+    count_run(tally.changes, scrap.change_mark, canvas.change_style),
+    Run { text: "  score {tally.score}" },
+  ])
+
+  if tally.best_tile is some(tile) {
+    ui.label("Rarest: {app.legend.describe(tile)}", style: muted)
+  }
+}
+
+fn count_run(count: Int, mark: Char, style: Style) -> Run {
+  Run { text: "{count}{mark}", style: if count > 0 { style } else { muted } }
+}
