@@ -48,3 +48,46 @@ pub fn App.select_next(edit self, step: Int) {
 }
 
 pub fn App.slide(edit self, shift: Point) { @board.move_group(@piece().group, shift) }
+
+// Goes to the first scrap of the next group.
+pub fn App.select_next_group(edit self) {
+  groups = @board.groups()
+  current = groups.find_where(members => members.has(@selected)) else panic("it's in a group")
+  @selected = groups[(current + 1) % groups.size][0]
+}
+
+// Locks the selected group to the one that it matches best.
+pub fn App.lock(edit self) {
+  contact = @contact() else return @say("Slide it onto another scrap first.")
+  if contact.tally.agreements == 0 { return @say("No known cell agrees, so it can't be locked.") }
+  @lock_to(contact)
+}
+
+fn App.lock_to(edit self, contact: Contact) {
+  other = @board.pieces[contact.piece]
+  @board.lock(other.group, @piece().group)
+  @say("Locked to {other.scrap.name}.")
+  disagreements = contact.tally.conflicts + contact.tally.changes
+  if disagreements > 0 {
+    @message.add(" They disagree on {disagreements.with_noun("cell", "cells")}.")
+  }
+}
+
+pub fn App.unlock(edit self) {
+  if @board.members(@piece().group).size == 1 { return @say("It isn't locked to anything.") }
+
+  groups_before = @board.groups().size
+  @board.unlock(@selected)
+  parts = @board.groups().size - groups_before
+  @say("Unlocked {@piece().scrap.name}.")
+  if parts > 1 { @message.add(" The rest came apart into {parts} groups.") }
+}
+
+pub fn App.remove(edit self) {
+  @say("Removed {@piece().scrap.name}.")
+  @board.remove(@selected)
+  @rarity = Rarity.new(@board)
+  if @selected > 0 { @selected -= 1 }
+}
+
+pub fn App.say(edit self, message: Str) { @message = message }

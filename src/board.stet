@@ -96,6 +96,85 @@ fn stays_on_canvas(piece: Piece, shift: Point) -> Bool {
   Coordinate.of(piece.x + shift.x) is not none and Coordinate.of(piece.y + shift.y) is not none
 }
 
+// Makes two groups one, where they lie.
+pub fn Board.lock(edit self, group: Int, other: Int) {
+  claim is_regrouping(old @pieces, @pieces)
+  claim every i, before in old @pieces {
+    @pieces[i].group == if before.group == other { group } else { before.group }
+  }
+
+  for edit piece in @pieces {
+    if piece.group == other { piece.group = group }
+  }
+}
+
+// Takes a piece out of its group. If it was all that held the rest together, they come apart too,
+// since their offsets would otherwise be a guess.
+pub fn Board.unlock(edit self, index: Size) {
+  require index < @pieces.size
+
+  claim is_regrouping(old @pieces, @pieces)
+
+  rest = @members(@pieces[index].group).filter(member => member != index)
+  for cluster in @clusters(rest) {
+    group = @unused_group()
+    for member in cluster { @pieces[member].group = group }
+  }
+}
+
+// The same scraps are in the same places.
+spec fn is_regrouping(before: [Piece], after: [Piece]) -> Bool {
+  after.size == before.size and every i, piece in before {
+    after[i].scrap == piece.scrap and after[i].x == piece.x and after[i].y == piece.y
+  }
+}
+
+// Splits pieces into sets that hold together, each by a chain of overlaps that agree somewhere.
+fn Board.clusters(self, members: [Size]) -> List<List<Size>> {
+  var clusters = List<List<Size>>(), waiting = copy members
+  while waiting.pop() is some(first) {
+    var cluster: List<Size> = [first], next = 0
+    while next < cluster.size {
+      piece = @pieces[cluster[next]]
+      linked = waiting.filter(other => agree_somewhere(piece, @pieces[other]))
+      waiting.retain(other => not linked.has(other))
+      cluster.append(linked)
+      next += 1
+    }
+
+    clusters.push(cluster)
+  }
+
+  clusters
+}
+
+fn agree_somewhere(a: Piece, b: Piece) -> Bool {
+  common = a.area().intersection(b.area()) else return false
+  for y in common.top..common.bottom {
+    for x in common.left..common.right {
+      point = Point { x, y }
+      if a.tile_at(point) is some(tile) and b.tile_at(point) == tile { return true }
+    }
+  }
+
+  false
+}
+
+pub fn Board.remove(edit self, index: Size) {
+  require index < @pieces.size
+
+  @unlock(index)
+  @pieces.remove(index)
+}
+
+// Returns the members of each group, with the largest group first. People know a group by its
+// place in this list, counted from 1.
+pub fn Board.groups(self) -> List<List<Size>> {
+  var groups = Map<Int, List<Size>>()
+  for index, piece in @pieces { groups.get_or_insert(piece.group, []).push(index) }
+  groups.values().sorted_by(members => -members.size)
+}
+
 pub fn Board.everything(self) -> List<Size> { List.filled_by(@pieces.size, index => index) }
 
 pub fn Board.members(self, group: Int) -> List<Size> {

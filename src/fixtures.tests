@@ -21,6 +21,13 @@ pub fn board_of(layout: [(Str, Str, Int, Int)]) -> Board {
   board
 }
 
+// Makes the same scraps, all in one group.
+pub fn locked(layout: [(Str, Str, Int, Int)]) -> Board {
+  var board = board_of(layout)
+  for index in 1..layout.size { board.lock(board.pieces[0].group, board.pieces[index].group) }
+  board
+}
+
 pub fn positions(board: Board) -> List<(Int, Int)> {
   board.pieces.map(piece => (Int(piece.x), Int(piece.y)))
 }

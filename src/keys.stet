@@ -18,7 +18,7 @@ pub fn press(edit app: App, key: Key, mods: Mods) -> Request? {
     :char('o') => app.is_zoomed_out = not app.is_zoomed_out
     _ if app.board.pieces.is_empty() => {}
     else => arrange(edit app, key, mods) catch OffCanvas {} {
-      app.message = "That would go past the edge of the canvas."
+      app.say("That would go past the edge of the canvas.")
     }
   }
 
@@ -29,8 +29,13 @@ pub fn press(edit app: App, key: Key, mods: Mods) -> Request? {
 fn arrange(edit app: App, key: Key, mods: Mods) {
   if direction(key, mods) is some(shift) { return app.slide(shift) }
 
-  if key is :tab {
-    app.select_next(if mods.has_shift { -1 } else { 1 })
+  match key {
+    :tab => app.select_next(if mods.has_shift { -1 } else { 1 })
+    :char('g') => app.select_next_group()
+    :enter => app.lock()
+    :char('u') => app.unlock()
+    :char('X') => app.remove()
+    else => {}
   }
 }
 

@@ -15,12 +15,21 @@ pub fn show(app: App) {
 
 fn scrap_list(app: App) {
   pieces = app.board.pieces
-  ui.panel("Scraps", height: :fill, () => {
+  groups = app.board.groups()
+  title = "{pieces.size.with_noun("scrap", "scraps")} in {groups.size.with_noun("group", "groups")}"
+  ui.panel(title, height: :fill, () => {
     _ = ui.list("scraps", pieces.size, app.selected, index => ui.row(gap: 1, () => {
+      ui.label(group_label(groups, index), align: :right, width: :fixed(3))
       ui.label(pieces[index].scrap.name, width: :fill)
       ui.label(pieces[index].scrap.version, width: :at_most(8))
     }))
   })
+}
+
+// Returns the number of a piece's group, or a dot if it's loose.
+fn group_label(groups: [List<Size>], piece: Size) -> Text {
+  index = groups.find_where(members => members.has(piece)) else panic("each piece is in a group")
+  if groups[index].size > 1 { "#{index + 1}" } else { "·" }
 }
 
 fn selection(app: App) {

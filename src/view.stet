@@ -34,6 +34,6 @@ pub fn show(edit app: App) -> keys.Request? {
   }
 
   ui.label(app.message, style: Style { bold: true })
-  ui.label("arrows slide  Tab next  q quit", style: Style { dim: true })
+  ui.label("arrows slide  Tab next  Enter lock  q quit", style: Style { dim: true })
   request
 }
