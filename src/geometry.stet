@@ -19,6 +19,15 @@ pub fn Rect.corner(self) -> Point { Point { x: @left, y: @top } }
 
 pub fn Rect.center(self) -> Point { Point { x: @left + @width() / 2, y: @top + @height() / 2 } }
 
+pub fn Rect.moved(self, shift: Point) -> Rect {
+  Rect.new(@corner().plus(shift), @width(), @height())
+}
+
+pub fn Rect.shared_cells(self, other: Rect) -> Int {
+  common = @intersection(other) else return 0
+  common.width() * common.height()
+}
+
 pub fn Rect.intersection(self, other: Rect) -> Rect? {
   common = Rect {
     left: max(@left, other.left),

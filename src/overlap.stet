@@ -1,6 +1,7 @@
 // How well two groups match where one lies on the other.
 import ./board { Board }
 import ./cell { Reading }
+import ./geometry { Point }
 import ./rarity { Rarity }
 import ./scrap { Tile }
 
@@ -103,14 +104,20 @@ pub fn Tally.add(edit self, ours: [Reading], theirs: [Reading], rarity: Rarity) 
   }
 }
 
-// Compares two sets of pieces where they lie now.
-pub fn tally(board: Board, ours: [Size], theirs: [Size], rarity: Rarity) -> Tally {
+// Compares two sets of pieces as they would lie if ours moved by `shift`.
+pub fn tally(
+  board: Board,
+  ours: [Size],
+  theirs: [Size],
+  rarity: Rarity,
+  shift: Point = Point { x: 0, y: 0 },
+) -> Tally {
   var total = Tally {}
   their_area = board.bounds(theirs) else return total
-  area = board.bounds(ours)?.intersection(their_area) else return total
+  area = board.bounds(ours)?.moved(shift).intersection(their_area) else return total
   their_cells = board.survey(theirs, area)
-  for point, readings in board.survey(ours, area) {
-    total.add(readings, their_cells.get(point) else continue, rarity)
+  for point, readings in board.survey(ours, area.moved(shift.negated())) {
+    total.add(readings, their_cells.get(point.plus(shift)) else continue, rarity)
   }
 
   total

@@ -1,0 +1,122 @@
+// Suggests where a group belongs, by scoring it against every other group at every offset.
+import ./board { Board }
+import ./cell { Reading }
+import ./geometry { Point, Rect }
+import ./overlap { Contact, Tally }
+import ./rarity { Rarity }
+
+pub const max_fits = 9
+
+// Moving the group by `shift` would make this contact.
+pub data Fit { shift: Point, contact: Contact }
+
+// Returns the fits with the highest scores, best first. Only a score above 0 is a fit.
+pub fn suggest(board: Board, group: Int, rarity: Rarity) -> List<Fit> {
+  ours = board.members(group)
+  others = board.groups().filter(members => board.pieces[members[0]].group != group)
+  var kinds = Kinds {}
+  our_sheet = Sheet.new(board, ours, edit kinds)
+  our_kind_count = kinds.readings.size
+  var sheets = List<Sheet>()
+  for members in others { sheets.push(Sheet.new(board, members, edit kinds)) }
+
+  scores = kinds.readings[..our_kind_count].map(our_kind => kinds.scores_against(our_kind, rarity))
+  var best = List<Candidate>()
+  for other, sheet in sheets {
+    score_every_shift(our_sheet, sheet, scores, (shift, score) => {
+      keep_if_best(edit best, Candidate { other, shift, score })
+    })
+  }
+
+  best.map(candidate => describe(board, ours, others[candidate.other], candidate.shift, rarity))
+}
+
+data Candidate { other: Size, shift: Point, score: Int }
+
+// Of two equal scores, the one that was found first stays ahead.
+fn keep_if_best(edit best: List<Candidate>, candidate: Candidate) {
+  if best.size == max_fits and candidate.score <= best[max_fits - 1].score { return }
+
+  best.insert(best.partition_point(kept => kept.score >= candidate.score), candidate)
+  best.truncate(max_fits)
+}
+
+// The contact is named after the piece that most of the group would lie on.
+fn describe(board: Board, ours: [Size], theirs: [Size], shift: Point, rarity: Rarity) -> Fit {
+  areas = ours.map(index => board.pieces[index].area().moved(shift))
+  piece = theirs.max_by(index => areas.sum(area => area.shared_cells(board.pieces[index].area())))
+    else panic("a group has a member")
+
+  Fit {
+    shift,
+    contact: Contact { piece, tally: overlap.tally(board, ours, theirs, rarity, shift) },
+  }
+}
+
+// Cells with the same tiles in the same versions are of one kind. There are few kinds, so the
+// score for each pair is worked out once, and the search only looks scores up.
+data Kinds { numbers: Map<List<(Text, Char)>, Size> = Map(), readings: List<List<Reading>> = [] }
+
+// Returns none for a cell that no scrap knows.
+fn Kinds.number(edit self, readings: [Reading]) -> Size? {
+  var key = readings.filter_map(reading => (reading.version, try reading.tile))
+  if key.is_empty() { return none }
+
+  key.sort()
+  key.dedup()
+  if @numbers.get(key) is some(number) { return number }
+
+  number = @readings.size
+  @readings.push(key.map(((version, tile)) => Reading { piece: 0, version, tile }))
+  @numbers[key] = number
+  number
+}
+
+fn Kinds.scores_against(self, ours: [Reading], rarity: Rarity) -> List<Int> {
+  @readings.map(theirs => {
+    var tally = Tally {}
+    tally.add(ours, theirs, rarity)
+    tally.score
+  })
+}
+
+// A group's known cells, row by row. Columns count from the left of its area.
+data Sheet { area: Rect, rows: List<List<Spot>> }
+data Spot { column: Size, kind: Size }
+
+fn Sheet.new(board: Board, members: [Size], edit kinds: Kinds) -> Sheet {
+  area = board.bounds(members) else panic("a group has a member")
+  var rows = List.filled(area.height(), List<Spot>())
+  for point, readings in board.survey(members, area) {
+    kind = kinds.number(readings) else continue
+    rows[point.y - area.top].push(Spot { column: point.x - area.left, kind })
+  }
+
+  Sheet { area, rows }
+}
+
+// Reports each shift of our sheet that scores above 0. A pair of cells meets at exactly one shift,
+// so each pair is visited once. The totals are kept for one row of shifts at a time.
+fn score_every_shift(ours: Sheet, theirs: Sheet, scores: [List<Int>], report: fn(Point, Int)) {
+  last_column = ours.area.width() - 1
+  aligned = theirs.area.corner().minus(ours.area.corner())
+  for down in 1 - ours.rows.size..theirs.rows.size {
+    var totals = List.filled(last_column + theirs.area.width(), 0)
+    for row in max(0, -down)..min(ours.rows.size, theirs.rows.size - down) {
+      their_row = theirs.rows[row + down]
+      for spot in ours.rows[row] {
+        add_row(edit totals[last_column - spot.column..], their_row, scores[spot.kind])
+      }
+    }
+
+    for index, total in totals {
+      if total > 0 {
+        report(aligned.plus(Point { x: index - last_column, y: down }), total)
+      }
+    }
+  }
+}
+
+fn add_row(edit totals: [Int], row: [Spot], scores: [Int]) {
+  for spot in row { totals[spot.column] += scores[spot.kind] }
+}

@@ -1,0 +1,79 @@
+import ./fixtures { board_of, scrap_of }
+
+fn fits_for_first(board: Board) -> List<Fit> {
+  suggest(board, board.pieces[0].group, Rarity.new(board))
+}
+
+test "a shrine outweighs a larger overlap of grass" {
+  board = board_of([
+    ("1", "...... ...... .....A", 0, 0),
+    ("1", "....... ....... .......", 0, 10),
+    ("1", "A..... ...... ......", 20, 20),
+  ])
+
+  fits = fits_for_first(board)
+  expect fits[0].shift == Point { x: 15, y: 18 } and fits[0].contact.piece == 2
+  expect fits[0].contact.tally.agreements == 1 and fits[0].contact.tally.best_tile == 'A'
+  expect fits[1].contact.tally.agreements > 10
+}
+
+test "unknown cells suggest nothing" {
+  expect fits_for_first(board_of([("1", "?? ??", 0, 0), ("1", "?? ?a", 5, 5)])).is_empty()
+  expect fits_for_first(board_of([("1", "?a", 0, 0), ("1", "?b", 5, 5)])).is_empty()
+}
+
+test "a scrap by itself has no fits" {
+  expect fits_for_first(board_of([("1", "ab", 0, 0)])).is_empty()
+}
+
+test "a scrap fits one of another version, despite a change" {
+  fits = fits_for_first(board_of([("1", "abcX ....", 0, 0), ("2", "abcY ....", 0, 9)]))
+  expect fits[0].shift == Point { x: 0, y: 9 } and fits[0].contact.tally.changes == 1
+}
+
+type Small = Int where 0 <= it <= 3
+
+data Sketch { cells: [Small; 6], is_tall: Bool, is_patched: Bool, x: Small, y: Small, group: Small }
+
+fn board_from(sketches: [Sketch]) -> Board {
+  var board = Board.new()
+  for index, sketch in sketches {
+    cells = sketch.cells.map(cell => [".", "T", "A", "?"][cell])
+    rows = cells.chunks(if sketch.is_tall { 2 } else { 3 }).map(row => row.join("")).join(" ")
+    board.add([scrap_of("{index}", if sketch.is_patched { "2" } else { "1" }, rows)])
+    piece = board.pieces[index]
+    board.move_group(piece.group, Point { x: sketch.x - piece.x, y: sketch.y - piece.y })
+    if sketches[..index].find_where(other => other.group == sketch.group) is some(mate) {
+      board.lock(board.pieces[mate].group, piece.group)
+    }
+  }
+
+  board
+}
+
+test "the fits are the best that sliding by hand could find" (first: Sketch, rest: List<Sketch>) {
+  board = board_from([first] + rest.first_items(5))
+  rarity = Rarity.new(board)
+  group = board.pieces[0].group
+  ours = board.members(group)
+  var scores = List<Int>()
+  for theirs in board.groups().filter(members => members != ours) {
+    for y in -6..=6 {
+      for x in -6..=6 {
+        var slid = copy board
+        slid.move_group(group, Point { x, y })
+        scores.push(overlap.tally(slid, ours, theirs, rarity).score)
+      }
+    }
+  }
+
+  best = scores.filter(score => score > 0).sorted().reversed()
+  fits = suggest(board, group, rarity)
+  expect fits.map(fit => fit.contact.tally.score) == best.first_items(9)
+  for fit in fits {
+    var slid = copy board
+    slid.move_group(group, fit.shift)
+    theirs = board.members(board.pieces[fit.contact.piece].group)
+    expect overlap.tally(slid, ours, theirs, rarity) == fit.contact.tally
+  }
+}
