@@ -1,5 +1,6 @@
 // The state of the interface, and what the archivist can do to it. There are no ports here.
 import ./board { Board, Piece }
+import ./fit { Fit }
 import ./geometry { Point }
 import ./legend { Legend }
 import ./overlap { Contact }
@@ -8,12 +9,18 @@ import ./rarity { Rarity }
 // How far the point of interest may stray from the middle of the screen before the canvas scrolls.
 const slack = Point { x: 5, y: 4 }
 
+pub type Mode = arranging | suggesting(Suggestions)
+
+// `preview` is the board as it would be with the chosen fit.
+pub data Suggestions { fits: List<Fit>, chosen: Size, preview: Board }
+
 pub data App {
   board: Board,
   legend: Legend,
   rarity: Rarity,
   // A piece of the board, unless the board is empty.
   selected: Size = 0,
+  mode: Mode = :arranging,
   // The cell in the middle of the screen.
   camera: Point = Point { x: 0, y: 0 },
   is_zoomed_out: Bool = false,
@@ -30,16 +37,34 @@ pub fn App.new(take board: Board, take legend: Legend) -> App {
 
 pub fn App.piece(self) -> Piece { @board.pieces[@selected] }
 
+pub fn App.shown_board(self) -> read Board {
+  if @mode is :suggesting(suggestions) { suggestions.preview } else { @board }
+}
+
 pub fn App.contact(self) -> Contact? { overlap.best_contact(@board, @piece().group, @rarity) }
 
 // Scrolls the canvas just enough to keep the point of interest near the middle.
 pub fn App.follow(edit self) {
   if @board.pieces.is_empty() { return }
 
-  focus = @piece().area().center()
+  focus = @focus()
   @camera = Point {
     x: @camera.x.clamp(focus.x - slack.x, focus.x + slack.x),
     y: @camera.y.clamp(focus.y - slack.y, focus.y + slack.y),
+  }
+}
+
+fn App.focus(self) -> Point {
+  match @mode {
+    :arranging => @piece().area().center()
+    :suggesting(suggestions) => {
+      // The seam is what has to be judged, and it may be far from the selected scrap.
+      board = suggestions.preview
+      target = board.pieces[suggestions.fits[suggestions.chosen].contact.piece].area()
+      areas = board.members(@piece().group).map(index => board.pieces[index].area())
+      nearest = areas.max_by(area => area.shared_cells(target)) else panic("a group has a member")
+      (nearest.intersection(target) else panic("a fit overlaps its contact")).center()
+    }
   }
 }
 
@@ -71,6 +96,30 @@ fn App.lock_to(edit self, contact: Contact) {
   if disagreements > 0 {
     @message.add(" They disagree on {disagreements.with_noun("cell", "cells")}.")
   }
+}
+
+pub fn App.suggest(edit self) {
+  fits = fit.suggest(@board, @piece().group, @rarity)
+  if fits.is_empty() { return @say("Nothing fits it yet.") }
+  @preview(fits, 0)
+}
+
+pub fn App.preview(edit self, take fits: List<Fit>, chosen: Size) {
+  preview = fits[chosen].apply(@board, @piece().group)
+  @mode = :suggesting(Suggestions { fits, chosen, preview })
+}
+
+pub fn App.accept(edit self, suggestions: Suggestions, locks: Bool) {
+  @board = suggestions.preview
+  @mode = :arranging
+  if locks { @lock_to(suggestions.fits[suggestions.chosen].contact) }
+}
+
+// Leaves the largest group where it is, and lays out the others below it.
+pub fn App.tidy(edit self) {
+  others = @board.groups()[1..].map(members => @board.pieces[members[0]].group)
+  @board.set_aside(others)
+  @say("No groups overlap now.")
 }
 
 pub fn App.unlock(edit self) {

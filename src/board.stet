@@ -96,6 +96,17 @@ fn stays_on_canvas(piece: Piece, shift: Point) -> Bool {
   Coordinate.of(piece.x + shift.x) is not none and Coordinate.of(piece.y + shift.y) is not none
 }
 
+// Moves these groups to free space below the rest.
+pub fn Board.set_aside(edit self, groups: [Int]) {
+  claim is_rigid_motion(old @pieces, @pieces)
+
+  staying = @everything().filter(index => not groups.has(@pieces[index].group))
+  areas = groups.map(group => @bounds(@members(group)) else panic("a group has a member"))
+  for index, corner in geometry.shelve(areas, @bounds(staying)) {
+    @move_group(groups[index], corner.minus(areas[index].corner()))
+  }
+}
+
 // Makes two groups one, where they lie.
 pub fn Board.lock(edit self, group: Int, other: Int) {
   claim is_regrouping(old @pieces, @pieces)

@@ -18,7 +18,7 @@ pub const conflict_style = Style { color: :numbered(231), background: :numbered(
 pub const change_style = Style { color: :numbered(231), background: :numbered(91), bold: true }
 
 pub fn draw(edit frame: Frame, app: App) {
-  board = app.board
+  board = app.shown_board()
 
   // Two columns make a cell about square, and leave room for a mark beside its tile.
   cell_width = if app.is_zoomed_out { 1 } else { 2 }

@@ -31,6 +31,30 @@ pub fn suggest(board: Board, group: Int, rarity: Rarity) -> List<Fit> {
   best.map(candidate => describe(board, ours, others[candidate.other], candidate.shift, rarity))
 }
 
+// Returns the board with the two groups in place, but not locked. The smaller one moves, so that
+// the map grows where it lies, and any group that's in its way is set aside.
+pub fn Fit.apply(self, board: Board, group: Int) -> Board {
+  other = board.pieces[@contact.piece].group
+  (moving, shift) = if board.members(group).size <= board.members(other).size {
+    (group, @shift)
+  } else {
+    (other, @shift.negated())
+  }
+
+  var placed = board
+  placed.move_group(moving, shift)
+  moved = placed.members(moving)
+  var in_the_way = Set<Int>()
+  for index, piece in placed.pieces {
+    if piece.group != group and piece.group != other and placed.overlaps(index, moved) {
+      in_the_way.add(piece.group)
+    }
+  }
+
+  placed.set_aside(in_the_way.keys())
+  placed
+}
+
 data Candidate { other: Size, shift: Point, score: Int }
 
 // Of two equal scores, the one that was found first stays ahead.

@@ -1,4 +1,4 @@
-import ./fixtures { board_of, scrap_of }
+import ./fixtures { board_of, positions, scrap_of }
 
 fn fits_for_first(board: Board) -> List<Fit> {
   suggest(board, board.pieces[0].group, Rarity.new(board))
@@ -29,6 +29,15 @@ test "a scrap by itself has no fits" {
 test "a scrap fits one of another version, despite a change" {
   fits = fits_for_first(board_of([("1", "abcX ....", 0, 0), ("2", "abcY ....", 0, 9)]))
   expect fits[0].shift == Point { x: 0, y: 9 } and fits[0].contact.tally.changes == 1
+}
+
+test "the smaller group moves, and a bystander makes room" {
+  var board = board_of([("1", "ab", 0, 0), ("1", "bc", 1, 0), ("1", "cd", 9, 9), ("1", "z", 3, 0)])
+  group = board.pieces[0].group
+  board.lock(group, board.pieces[1].group)
+  placed = fits_for_first(board)[0].apply(board, group)
+  expect positions(placed) == [(0, 0), (1, 0), (2, 0), (0, 3)]
+  expect placed.groups() == board.groups()
 }
 
 type Small = Int where 0 <= it <= 3

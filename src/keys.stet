@@ -1,6 +1,6 @@
 // What each key does.
 import extra/tui { Key, Mods }
-import ./app { App }
+import ./app { App, Suggestions }
 import ./board { OffCanvas }
 import ./geometry { Point }
 
@@ -17,7 +17,7 @@ pub fn press(edit app: App, key: Key, mods: Mods) -> Request? {
   match key {
     :char('o') => app.is_zoomed_out = not app.is_zoomed_out
     _ if app.board.pieces.is_empty() => {}
-    else => arrange(edit app, key, mods) catch OffCanvas {} {
+    else => press_in_mode(edit app, key, mods) catch OffCanvas {} {
       app.say("That would go past the edge of the canvas.")
     }
   }
@@ -26,17 +26,52 @@ pub fn press(edit app: App, key: Key, mods: Mods) -> Request? {
   none
 }
 
+fn press_in_mode(edit app: App, key: Key, mods: Mods) {
+  if key is :escape {
+    app.mode = :arranging
+    return
+  }
+
+  match copy app.mode {
+    :arranging => arrange(edit app, key, mods)
+    :suggesting(suggestions) => choose_fit(edit app, suggestions, key, mods)
+  }
+}
+
 fn arrange(edit app: App, key: Key, mods: Mods) {
   if direction(key, mods) is some(shift) { return app.slide(shift) }
 
   match key {
     :tab => app.select_next(if mods.has_shift { -1 } else { 1 })
     :char('g') => app.select_next_group()
+    :char('f') => app.suggest()
+    :char('t') => app.tidy()
     :enter => app.lock()
     :char('u') => app.unlock()
     :char('X') => app.remove()
     else => {}
   }
+}
+
+fn choose_fit(edit app: App, suggestions: Suggestions, key: Key, mods: Mods) {
+  if list_step(key, mods) is some(step) {
+    chosen = (suggestions.chosen + step).floor_mod(suggestions.fits.size)
+    return app.preview(suggestions.fits, chosen)
+  }
+
+  match key {
+    :enter => app.accept(suggestions, locks: true)
+    :char(' ') => app.accept(suggestions, locks: false)
+    else => {}
+  }
+}
+
+fn list_step(key: Key, mods: Mods) -> Int? {
+  if key is :tab {
+    return if mods.has_shift { -1 } else { 1 }
+  }
+
+  direction(key, mods)?.y
 }
 
 fn direction(key: Key, mods: Mods) -> Point? {

@@ -1,7 +1,7 @@
 // The panels beside the canvas.
 import extra/term_ui as ui
 import extra/tui { Run, Style }
-import ./app { App }
+import ./app { App, Suggestions }
 import ./canvas
 import ./overlap { Tally }
 import ./scrap
@@ -9,8 +9,13 @@ import ./scrap
 const muted = Style { dim: true }
 
 pub fn show(app: App) {
-  scrap_list(app)
-  selection(app)
+  match app.mode {
+    :arranging => {
+      scrap_list(app)
+      selection(app)
+    }
+    :suggesting(suggestions) => fit_list(app, suggestions)
+  }
 }
 
 fn scrap_list(app: App) {
@@ -45,6 +50,26 @@ fn selection(app: App) {
     } else {
       ui.text("It overlaps no other group.", style: muted)
     }
+  })
+}
+
+fn fit_list(app: App, suggestions: Suggestions) {
+  fits = suggestions.fits
+  ui.panel("Fits for {app.piece().scrap.name}", height: :fill, () => {
+    _ = ui.list("fits", fits.size, suggestions.chosen, index => ui.row(gap: 1, () => {
+      contact = fits[index].contact
+      ui.label("{contact.tally.score}", align: :right, width: :fixed(6))
+      ui.label(app.board.pieces[contact.piece].scrap.name, width: :fill)
+    }))
+  })
+
+  contact = fits[suggestions.chosen].contact
+  target = suggestions.preview.pieces[contact.piece]
+  offset = suggestions.preview.pieces[app.selected].area().corner().minus(target.area().corner())
+  ui.panel("This fit", height: :fixed(7), () => {
+    ui.label("On {target.scrap.name}")
+    ui.label("Offset {offset.x}, {offset.y}")
+    show_tally(app, contact.tally)
   })
 }
 

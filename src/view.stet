@@ -1,7 +1,7 @@
 // What the screen shows: the canvas, a sidebar, the last message and the main keys.
 import extra/term_ui as ui
 import extra/tui { Style }
-import ./app { App }
+import ./app { App, Mode }
 import ./canvas
 import ./keys
 import ./sidebar
@@ -34,6 +34,11 @@ pub fn show(edit app: App) -> keys.Request? {
   }
 
   ui.label(app.message, style: Style { bold: true })
-  ui.label("arrows slide  Tab next  Enter lock  q quit", style: Style { dim: true })
+  ui.label(key_hints(app.mode), style: Style { dim: true })
   request
+}
+
+table key_hints(mode: Mode) -> Str {
+  :arranging     => "arrows slide  Tab next  f fits  Enter lock  q quit"
+  :suggesting(_) => "up/down choose  Enter lock  Space place without locking  Esc back"
 }

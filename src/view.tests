@@ -80,3 +80,30 @@ test "every scrap can be removed" {
   expect type_keys(edit app, "\tX").contains("Removed B.")
   expect type_keys(edit app, "XXl\t").contains("There are no scraps.")
 }
+
+fn three_strips() -> App {
+  app_of([("1", "..ab", 0, 0), ("1", "ab..", 0, 30), ("1", "b..~", 0, 60)])
+}
+
+test "a fit is only a preview until it's accepted" {
+  var app = three_strips()
+  screen = type_keys(edit app, "f")
+  expect screen.contains("Fits for A") and screen.contains("Offset -2, 0")
+  expect screen.contains(". . a b . .")
+  _ = type_keys(edit app, "j\x1b")
+  expect app.mode is :arranging and app.board == three_strips().board
+}
+
+test "Enter locks a fit, and Space only places it" {
+  var app = three_strips()
+  _ = type_keys(edit app, "f ")
+  expect positions(app.board)[0] == (-2, 30) and app.board.groups().size == 3
+  expect type_keys(edit app, "f\rf\r").contains("3 scraps in 1 group")
+  expect type_keys(edit app, "f").contains("Nothing fits it yet.")
+}
+
+test "tidying pulls loose groups apart" {
+  var app = app_of([("1", "x", 0, 0), ("1", "ab", 0, 0), ("1", "bc", 1, 0)])
+  _ = type_keys(edit app, "\t\rt")
+  expect positions(app.board) == [(0, 3), (0, 0), (1, 0)]
+}
