@@ -4,15 +4,20 @@ import ./fit { Fit }
 import ./geometry { Point }
 import ./legend { Legend }
 import ./overlap { Contact }
+import ./provenance { Dispute }
 import ./rarity { Rarity }
 
 // How far the point of interest may stray from the middle of the screen before the canvas scrolls.
 const slack = Point { x: 5, y: 4 }
 
-pub type Mode = arranging | suggesting(Suggestions)
+pub type Mode = arranging | suggesting(Suggestions) | inspecting(cursor: Point) | reviewing(Review)
 
 // `preview` is the board as it would be with the chosen fit.
 pub data Suggestions { fits: List<Fit>, chosen: Size, preview: Board }
+
+pub data Review { disputes: Frozen<List<Dispute>>, chosen: Size }
+
+pub fn Review.dispute(self) -> Dispute { @disputes.value[@chosen] }
 
 pub data App {
   board: Board,
@@ -24,6 +29,8 @@ pub data App {
   // The cell in the middle of the screen.
   camera: Point = Point { x: 0, y: 0 },
   is_zoomed_out: Bool = false,
+  // The only version that the canvas shows, or none for all of them.
+  version: Text? = none,
   // What the last key did.
   message: Text = "",
 }
@@ -39,6 +46,10 @@ pub fn App.piece(self) -> Piece { @board.pieces[@selected] }
 
 pub fn App.shown_board(self) -> read Board {
   if @mode is :suggesting(suggestions) { suggestions.preview } else { @board }
+}
+
+pub fn App.cursor(self) -> Point? {
+  if @mode is :inspecting(_) | :reviewing(_) { @focus() } else { none }
 }
 
 pub fn App.contact(self) -> Contact? { overlap.best_contact(@board, @piece().group, @rarity) }
@@ -57,6 +68,8 @@ pub fn App.follow(edit self) {
 fn App.focus(self) -> Point {
   match @mode {
     :arranging => @piece().area().center()
+    :inspecting(cursor) => cursor
+    :reviewing(review) => review.dispute().point
     :suggesting(suggestions) => {
       // The seam is what has to be judged, and it may be far from the selected scrap.
       board = suggestions.preview
@@ -137,6 +150,33 @@ pub fn App.remove(edit self) {
   @board.remove(@selected)
   @rarity = Rarity.new(@board)
   if @selected > 0 { @selected -= 1 }
+}
+
+pub fn App.show_next_version(edit self) {
+  versions = @board.versions(@board.everything())
+  @version =
+    versions.first_where(version => if @version is some(shown) { version > shown } else { true })
+}
+
+pub fn App.inspect(edit self) { @mode = :inspecting(@focus()) }
+
+// Selects a scrap under the cursor, and another one each time that it's called.
+pub fn App.select_at(edit self, cursor: Point) {
+  pieces = @board.readings_at(cursor).map(reading => reading.piece)
+  first = pieces.first() else return @say("No scrap covers this cell.")
+  @selected = pieces.first_where(piece => piece > @selected) else first
+  @say("Selected {@piece().scrap.name}.")
+}
+
+pub fn App.review(edit self) {
+  disputes = provenance.disputes(@board)
+  if disputes.is_empty() { return @say("No locked scraps disagree.") }
+  @show_dispute(Review { disputes: Frozen.of(disputes), chosen: 0 })
+}
+
+pub fn App.show_dispute(edit self, take review: Review) {
+  @selected = review.dispute().readings[0].piece
+  @mode = :reviewing(review)
 }
 
 pub fn App.say(edit self, message: Str) { @message = message }

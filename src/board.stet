@@ -222,3 +222,12 @@ pub fn Board.survey(self, members: [Size], area: Rect) -> Map<Point, List<Readin
 
   cells
 }
+
+pub fn Board.readings_at(self, point: Point) -> List<Reading> {
+  @survey(@everything(), Rect.new(point, 1, 1)).get(point) else []
+}
+
+// Returns the versions that these pieces are from, in order.
+pub fn Board.versions(self, members: [Size]) -> List<Text> {
+  Set.of(members.map(index => @pieces[index].scrap.version)).keys().sorted()
+}

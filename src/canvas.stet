@@ -14,6 +14,7 @@ const selected_background: Color = :numbered(17)
 const agreement_background: Color = :numbered(22)
 const unknown_color: Color = :numbered(243)
 
+const cursor_style = Style { reverse: true, bold: true }
 pub const conflict_style = Style { color: :numbered(231), background: :numbered(160), bold: true }
 pub const change_style = Style { color: :numbered(231), background: :numbered(91), bold: true }
 
@@ -27,9 +28,17 @@ pub fn draw(edit frame: Frame, app: App) {
   visible = Rect.new(corner, across, frame.rows)
 
   draw_names(edit frame, board, app.selected, visible, cell_width)
+  cursor = app.cursor()
+  if cursor is some(point) {
+    blank = " ".repeat(cell_width)
+    frame.put((point.x - corner.x) * cell_width, point.y - corner.y, blank, cursor_style)
+  }
+
   for point, readings in board.survey(board.everything(), visible) {
-    (text, style) = appearance(app, board, readings)
-    frame.put((point.x - corner.x) * cell_width, point.y - corner.y, text, style)
+    shown = readings.filter(reading => app.version is none or app.version == reading.version)
+    (text, style) = appearance(app, board, shown)
+    column = (point.x - corner.x) * cell_width
+    frame.put(column, point.y - corner.y, text, if cursor == point { cursor_style } else { style })
   }
 }
 

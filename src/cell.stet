@@ -39,7 +39,7 @@ spec fn wins(readings: [Reading], version: Str, tile: Tile) -> Bool {
 }
 
 // Returns the tiles that the scraps of a version show, one for each scrap.
-fn votes(readings: [Reading], version: Str) -> List<Tile> {
+pub fn votes(readings: [Reading], version: Str) -> List<Tile> {
   claim every tile: Tile {
     result.count(vote => vote == tile) == support(readings, version, tile)
   }
@@ -116,11 +116,6 @@ pub fn combined(readings: [Reading]) -> Outcome {
   }
 
   shown
-}
-
-// Returns the map of one version, or the combined map for none.
-pub fn shown(readings: [Reading], version: Text?) -> Outcome {
-  if version is some(only) { in_version(readings, only) } else { combined(readings) }
 }
 
 // Returns whether two scraps of one version show different tiles.

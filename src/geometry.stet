@@ -19,6 +19,11 @@ pub fn Rect.corner(self) -> Point { Point { x: @left, y: @top } }
 
 pub fn Rect.center(self) -> Point { Point { x: @left + @width() / 2, y: @top + @height() / 2 } }
 
+// Returns a point's column and row in the rectangle, counted from 1.
+pub fn Rect.place_of(self, point: Point) -> Point {
+  Point { x: point.x - @left + 1, y: point.y - @top + 1 }
+}
+
 pub fn Rect.moved(self, shift: Point) -> Rect {
   Rect.new(@corner().plus(shift), @width(), @height())
 }

@@ -1,6 +1,6 @@
 // What each key does.
 import extra/tui { Key, Mods }
-import ./app { App, Suggestions }
+import ./app { App, Review, Suggestions }
 import ./board { OffCanvas }
 import ./geometry { Point }
 
@@ -17,6 +17,7 @@ pub fn press(edit app: App, key: Key, mods: Mods) -> Request? {
   match key {
     :char('o') => app.is_zoomed_out = not app.is_zoomed_out
     _ if app.board.pieces.is_empty() => {}
+    :char('v') => app.show_next_version()
     else => press_in_mode(edit app, key, mods) catch OffCanvas {} {
       app.say("That would go past the edge of the canvas.")
     }
@@ -35,6 +36,8 @@ fn press_in_mode(edit app: App, key: Key, mods: Mods) {
   match copy app.mode {
     :arranging => arrange(edit app, key, mods)
     :suggesting(suggestions) => choose_fit(edit app, suggestions, key, mods)
+    :inspecting(cursor) => inspect(edit app, cursor, key, mods)
+    :reviewing(review) => choose_dispute(edit app, review, key, mods)
   }
 }
 
@@ -46,6 +49,8 @@ fn arrange(edit app: App, key: Key, mods: Mods) {
     :char('g') => app.select_next_group()
     :char('f') => app.suggest()
     :char('t') => app.tidy()
+    :char('i') => app.inspect()
+    :char('d') => app.review()
     :enter => app.lock()
     :char('u') => app.unlock()
     :char('X') => app.remove()
@@ -64,6 +69,20 @@ fn choose_fit(edit app: App, suggestions: Suggestions, key: Key, mods: Mods) {
     :char(' ') => app.accept(suggestions, locks: false)
     else => {}
   }
+}
+
+fn inspect(edit app: App, cursor: Point, key: Key, mods: Mods) {
+  if direction(key, mods) is some(shift) { app.mode = :inspecting(cursor.plus(shift)) }
+  if key is :enter { app.select_at(cursor) }
+}
+
+fn choose_dispute(edit app: App, review: Review, key: Key, mods: Mods) {
+  if list_step(key, mods) is some(step) {
+    chosen = (review.chosen + step).floor_mod(review.disputes.value.size)
+    app.show_dispute(Review { ..review, chosen })
+  }
+
+  if key is :enter | :char('i') { app.inspect() }
 }
 
 fn list_step(key: Key, mods: Mods) -> Int? {

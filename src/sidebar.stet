@@ -1,9 +1,12 @@
 // The panels beside the canvas.
 import extra/term_ui as ui
 import extra/tui { Run, Style }
-import ./app { App, Suggestions }
+import ./app { App, Review, Suggestions }
 import ./canvas
+import ./cell { Reading }
+import ./geometry { Point }
 import ./overlap { Tally }
+import ./provenance { Testimony }
 import ./scrap
 
 const muted = Style { dim: true }
@@ -15,6 +18,12 @@ pub fn show(app: App) {
       selection(app)
     }
     :suggesting(suggestions) => fit_list(app, suggestions)
+    :inspecting(cursor) => show_sources(app, cursor, app.board.readings_at(cursor))
+    :reviewing(review) => {
+      dispute_list(review)
+      dispute = review.dispute()
+      show_sources(app, dispute.point, dispute.readings)
+    }
   }
 }
 
@@ -71,6 +80,42 @@ fn fit_list(app: App, suggestions: Suggestions) {
     ui.label("Offset {offset.x}, {offset.y}")
     show_tally(app, contact.tally)
   })
+}
+
+fn dispute_list(review: Review) {
+  disputes = review.disputes.value
+  ui.panel("Disagreement {review.chosen + 1} of {disputes.size}", height: :percent(45), () => {
+    _ = ui.list("disputes", disputes.size, review.chosen, index => {
+      dispute = disputes[index]
+      mark = if cell.has_conflict(dispute.readings) { scrap.tie_mark } else { scrap.change_mark }
+      place = "#{dispute.group_number} {dispute.place.x},{dispute.place.y}"
+      ui.label("{mark} {place.pad_end(9)} {dispute.summary()}")
+    })
+  })
+}
+
+fn show_sources(app: App, point: Point, readings: [Reading]) {
+  groups = Set.of(readings.map(reading => app.board.pieces[reading.piece].group))
+  ui.panel("Sources", height: :fill, () => ui.scroll("sources", takes_focus: false, () => {
+    if readings.is_empty() { ui.text("A gap: no scrap covers this cell.", style: muted) }
+    if groups.size > 1 { ui.text("These aren't all locked.", style: muted) }
+    for testimony in provenance.testimonies(app.board, point, readings) {
+      show_testimony(app, testimony)
+    }
+  }))
+}
+
+fn show_testimony(app: App, testimony: Testimony) {
+  verdict = provenance.verdict_words(testimony.verdict)
+  tile = if testimony.verdict.tile() is some(tile) { "{app.legend.describe(tile)}, " } else { "" }
+  ui.text("{testimony.version}: {tile}{verdict}", style: Style { bold: true })
+  for source in testimony.sources {
+    ui.row(gap: 1, () => {
+      ui.label(" {source.tile else scrap.unknown_mark}")
+      ui.label(source.scrap, width: :fill)
+      ui.label("{source.column},{source.row}", style: muted)
+    })
+  }
 }
 
 fn show_tally(app: App, tally: Tally) {

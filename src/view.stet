@@ -14,8 +14,8 @@ pub fn show(edit app: App) -> keys.Request? {
   ui.intercept_keys(event => {
     :key(key, mods) = event else return false
 
-    // The library looks after Ctrl-C, Ctrl-L and Ctrl-Z.
-    if mods.has_ctrl or mods.has_alt { return false }
+    // The library looks after Ctrl-C, Ctrl-L and Ctrl-Z, and scrolls a long list of sources.
+    if mods.has_ctrl or mods.has_alt or key is :page_up | :page_down { return false }
     request = keys.press(edit app, key, mods)
     true
   })
@@ -25,7 +25,7 @@ pub fn show(edit app: App) -> keys.Request? {
   } else {
     ui.row(height: :fill, () => {
       ui.panel(
-        "Canvas",
+        canvas_title(app),
         width: :fill,
         () => ui.canvas((edit frame) => canvas.draw(edit frame, app)),
       )
@@ -38,7 +38,13 @@ pub fn show(edit app: App) -> keys.Request? {
   request
 }
 
+fn canvas_title(app: App) -> Text {
+  if app.version is some(version) { "Version {version} only" } else { "All versions" }
+}
+
 table key_hints(mode: Mode) -> Str {
-  :arranging     => "arrows slide  Tab next  f fits  Enter lock  q quit"
+  :arranging     => "arrows slide  Tab next  f fits  Enter lock  i inspect  d disputes  q quit"
   :suggesting(_) => "up/down choose  Enter lock  Space place without locking  Esc back"
+  :inspecting(_) => "arrows move  Enter select scrap  PgUp/PgDn scroll sources  Esc back"
+  :reviewing(_)  => "up/down choose  Enter inspect  PgUp/PgDn scroll sources  Esc back"
 }

@@ -1,6 +1,7 @@
 // A Session runs the view with no terminal.
-import ./fixtures { board_of, positions }
+import ./fixtures { board_of, locked, positions }
 import ./legend { Legend }
+import ./geometry { Point }
 
 const right = "\x1b[C"
 const shift_down = "\x1b[1;2B"
@@ -106,4 +107,45 @@ test "tidying pulls loose groups apart" {
   var app = app_of([("1", "x", 0, 0), ("1", "ab", 0, 0), ("1", "bc", 1, 0)])
   _ = type_keys(edit app, "\t\rt")
   expect positions(app.board) == [(0, 3), (0, 0), (1, 0)]
+}
+
+fn disputed() -> App {
+  layout = [("1", "abT", 0, 0), ("1", "a#T", 0, 0), ("1", "ab?", 0, 0), ("2", "abW", 0, 0)]
+  App.new(locked(layout), Legend.new())
+}
+
+test "the canvas can show one version at a time" {
+  var app = disputed()
+  expect type_keys(edit app, "").contains("a b!≠≠")
+  screen = type_keys(edit app, "v")
+  expect screen.contains("Version 1 only") and screen.contains("a b!T ")
+  expect type_keys(edit app, "v").contains("a b W ")
+  expect type_keys(edit app, "v").contains("All versions")
+}
+
+test "the cursor traces a cell, and selects the scraps under it" {
+  var app = disputed()
+  screen = type_keys(edit app, "i")
+  expect screen.contains("1: b, majority") and screen.contains("2: b, agreed")
+  expect screen.lines().any(line => line.contains("│ # B ") and line.contains("2,1"))
+  expect type_keys(edit app, "\r\r").contains("Selected C.")
+  expect type_keys(edit app, "j").contains("A gap")
+  expect app.board == disputed().board
+}
+
+test "a long list of sources scrolls" {
+  var app = App.new(board_of(List.filled(26, ("1", "a", 0, 0))), Legend.new())
+  expect not type_keys(edit app, "i").contains("a Z ")
+  expect type_keys(edit app, "\x1b[6~").contains("a Z ")
+}
+
+test "the record of disagreements can be walked" {
+  var app = disputed()
+  screen = type_keys(edit app, "d")
+  expect screen.contains("! #1 2,1    1 b/#, 2 b") and screen.contains("≠ #1 3,1    1 T, 2 W")
+  expect type_keys(edit app, "j").contains("2: W, agreed")
+  expect app.cursor() == Point { x: 2, y: 0 }
+
+  var calm = three_strips()
+  expect type_keys(edit calm, "d").contains("No locked scraps disagree.")
 }
