@@ -2,6 +2,7 @@
 import ./board { Board, Piece }
 import ./fit { Fit }
 import ./geometry { Point }
+import ./history { History, Snapshot }
 import ./legend { Legend }
 import ./overlap { Contact }
 import ./provenance { Dispute }
@@ -23,6 +24,9 @@ pub data App {
   board: Board,
   legend: Legend,
   rarity: Rarity,
+  history: History = History.new(),
+  // Whether the last key slid a group. A run of slides is undone in one step.
+  is_sliding: Bool = false,
   // A piece of the board, unless the board is empty.
   selected: Size = 0,
   mode: Mode = :arranging,
@@ -85,7 +89,10 @@ pub fn App.select_next(edit self, step: Int) {
   @selected = (@selected + step).floor_mod(@board.pieces.size)
 }
 
-pub fn App.slide(edit self, shift: Point) { @board.move_group(@piece().group, shift) }
+pub fn App.slide(edit self, shift: Point) {
+  @board.move_group(@piece().group, shift)
+  @is_sliding = true
+}
 
 // Goes to the first scrap of the next group.
 pub fn App.select_next_group(edit self) {
@@ -177,6 +184,25 @@ pub fn App.review(edit self) {
 pub fn App.show_dispute(edit self, take review: Review) {
   @selected = review.dispute().readings[0].piece
   @mode = :reviewing(review)
+}
+
+pub fn App.snapshot(self) -> Snapshot { Snapshot { board: @board, selected: @selected } }
+
+pub fn App.undo(edit self) {
+  @restore(@history.undo(@snapshot()) else return @say("There's nothing to undo."))
+  @say("Undone.")
+}
+
+pub fn App.redo(edit self) {
+  @restore(@history.redo(@snapshot()) else return @say("There's nothing to redo."))
+  @say("Redone.")
+}
+
+pub fn App.restore(edit self, take snapshot: Snapshot) {
+  @selected = snapshot.selected
+  @board = snapshot.board
+  @rarity = Rarity.new(@board)
+  @mode = :arranging
 }
 
 pub fn App.say(edit self, message: Str) { @message = message }

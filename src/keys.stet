@@ -14,17 +14,31 @@ pub fn press(edit app: App, key: Key, mods: Mods) -> Request? {
   if key == :char('q') { return :quit }
 
   app.message.clear()
+  was_sliding = replace(edit app.is_sliding, false)
   match key {
     :char('o') => app.is_zoomed_out = not app.is_zoomed_out
+    :char('z') => app.undo()
+    :char('Z') => app.redo()
     _ if app.board.pieces.is_empty() => {}
     :char('v') => app.show_next_version()
-    else => press_in_mode(edit app, key, mods) catch OffCanvas {} {
-      app.say("That would go past the edge of the canvas.")
-    }
+    else => press_undoably(edit app, key, mods, was_sliding)
   }
 
   app.follow()
   none
+}
+
+// Every change to the board passes through here, so that it's whole and can be undone.
+fn press_undoably(edit app: App, key: Key, mods: Mods, was_sliding: Bool) {
+  before = app.snapshot()
+  press_in_mode(edit app, key, mods) catch OffCanvas {} {
+    app.restore(before)
+    return app.say("That would go past the edge of the canvas.")
+  }
+
+  if app.board != before.board and not (was_sliding and app.is_sliding) {
+    app.history.record(before)
+  }
 }
 
 fn press_in_mode(edit app: App, key: Key, mods: Mods) {
