@@ -24,6 +24,18 @@ pub data OffCanvas {}
 
 pub fn Board.new() -> Board { Board {} }
 
+pub data Scattered { group: Int }
+
+// Makes a board from pieces that were saved, if each of their groups holds together.
+pub fn Board.of(take pieces: List<Piece>) -> Board {
+  board = Board { pieces }
+  for members in board.groups() {
+    if board.clusters(members).size > 1 { fail Scattered { group: board.pieces[members[0]].group } }
+  }
+
+  board
+}
+
 // Lays scraps out below everything else, each by itself.
 pub fn Board.add(edit self, scraps: [Scrap]) {
   origin = Point { x: 0, y: 0 }

@@ -1,0 +1,55 @@
+import ./fixtures { locked }
+
+const pier = "tile: ~ blue water\nscrap: Pier\nversion: 1\nsource: \"Ann\"\n~=\n?♣\n"
+
+fn archive_of(text: Str) -> Archive {
+  var archive = Archive {}
+  archive.add(transcript.parse(text))
+  archive
+}
+
+fn refusal_of(text: Str) -> Text {
+  _ = decode(text) catch refusal { return refusal.reason }
+  "none"
+}
+
+test "a scrap that's given twice is added once" {
+  var archive = archive_of(pier + pier)
+  archive.add(transcript.parse(pier))
+  expect archive == archive_of(pier)
+}
+
+test "a name isn't taken over by a different scrap or tile" {
+  changed = pier.replace("~=", "~~")
+  taken = Refusal { reason: "a different scrap is already called Pier" }
+  var archive = archive_of(pier)
+  expect archive.add(transcript.parse(changed)) fails taken
+  expect archive_of(pier + changed) fails Refusal { .. }
+  expect archive.add(transcript.parse("tile: ~ red lava")) fails Refusal {
+    reason: "the tile ~ is water, so it can't be lava",
+  }
+}
+
+test "an archive reads back with its tiles, scraps, positions and groups" {
+  var archive = Archive { board: locked([("1", "ab", -7, 3), ("2", "b?", -6, 3)]) }
+  archive.add(transcript.parse(pier))
+  restored = decode(archive.encode())
+  expect restored.legend == archive.legend and restored.board.groups() == [[0, 1], [2]]
+  expect restored.board.pieces.map(piece => Piece { ..piece, group: 0 })
+    == archive.board.pieces.map(piece => Piece { ..piece, group: 0 })
+}
+
+test "a damaged archive is refused" {
+  var archive = Archive { board: locked([("1", "ab", 0, 0), ("1", "bc", 1, 0)]) }
+  archive.add(transcript.parse(pier))
+  text = archive.encode()
+  expect refusal_of(text) == "none"
+  expect refusal_of(text[..40]) != "none"
+  expect refusal_of(text.replace(`"x": 1`, `"x": 9000000000`)).contains("scraps[1].x")
+  expect refusal_of(text.replace(`"x": 1`, `"x": 900`))
+    == "the scraps of group 1 don't hold together"
+  expect refusal_of(text.replace(`"B"`, `"A"`)) == "two scraps are called A"
+  expect refusal_of(text.replace(`"~="`, `"~"`)) == "Pier: the row is 2 wide, but the first is 1"
+  expect refusal_of(text.replace("blue", "teal")) == "teal isn't a color"
+  expect refusal_of(text.replace(`"~"`, `"?"`)) == "the tile water isn't valid"
+}
