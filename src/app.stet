@@ -1,4 +1,5 @@
 // The state of the interface, and what the archivist can do to it. There are no ports here.
+import ./archive { Archive }
 import ./board { Board, Piece }
 import ./fit { Fit }
 import ./geometry { Point }
@@ -37,6 +38,8 @@ pub data App {
   version: Text? = none,
   // What the last key did.
   message: Text = "",
+  // Why the work isn't saved. Unlike a message, it stays until that's mended.
+  warning: Text = "",
 }
 
 pub fn App.new(take board: Board, take legend: Legend) -> App {
@@ -45,6 +48,8 @@ pub fn App.new(take board: Board, take legend: Legend) -> App {
   app.follow()
   app
 }
+
+pub fn App.archive(self) -> Archive { Archive { board: @board, legend: @legend } }
 
 pub fn App.piece(self) -> Piece { @board.pieces[@selected] }
 

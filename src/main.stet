@@ -1,6 +1,6 @@
-// lostmap FILE
+// lostmap FOLDER [FILE...]
 //
-// Shows the scraps in FILE on a canvas.
+// Opens the archive in FOLDER, adds the scraps in each FILE, and shows it until the user quits.
 import cli
 import io
 import screen_io { ScreenIo }
@@ -8,55 +8,109 @@ import system
 import terminal
 import extra/term_ui as ui
 import ./app { App }
+import ./archive { Archive }
 import ./board { Board }
-import ./legend { Legend }
-import ./transcript
+import ./folder { Failure }
 import ./view
 
-// Assembles a lost game's map from scraps.
-data Options { file: cli.File }
+// Assembles a lost game's map from scraps of transcribed screenshots.
+data Options {
+  folder: cli.File,       // where the work is kept
+  files: List<cli.File>,  // text files of scraps to add
+}
 
-Options is cli.Cli { file as "FILE" }
+Options is cli.Cli { folder as "FOLDER", files as "FILE" }
 
 // How long the program has to finish after a signal such as SIGTERM.
 const time_to_stop = 5s
+const save_interval = 500ms
 
 // Esc and a quick second key are two keys, since nothing here uses Alt.
 const screen_options = ui.Options { uses_mouse: false, uses_alt: false }
 
+// `saved` is the board that the folder holds.
+data Session { app: App, saved: Board }
+
+fn Session.has_changes(self) -> Bool { @app.board != @saved }
+
+fn Session.save(edit self, path: Path) {
+  if @has_changes() {
+    folder.save(path, @app.archive())
+    @saved = @app.board
+  }
+
+  @app.warning.clear()
+}
+
+// After a failure the work stays on the screen, and the save is tried again.
+fn Session.try_to_save(edit self, path: Path) {
+  @save(path) catch failure { @app.warning = "{failure.message} (Ctrl-C quits anyway)" }
+}
+
+fn Session.show(edit self, path: Path) {
+  if view.show(edit @app) is :quit {
+    @try_to_save(path)
+    if not @has_changes() { ui.quit() }
+  }
+
+  needs_saving = @has_changes() or not @app.warning.is_empty()
+  if needs_saving and ui.every("save", save_interval) { @try_to_save(path) }
+}
+
 // Takes over the terminal, runs the view until it ends, and then puts the terminal back.
-fn run_on_screen(edit app: App) -> ui.Ending {
+fn run_on_screen(edit session: Session, path: Path) -> ui.Ending {
   (ending, received) = terminal.full_screen(time_to_stop, screen => with ScreenIo = screen.io() {
-    ui.run(edit app, screen_options, (edit draft, edit provider) => with ui.View = edit provider {
-      if view.show(edit draft) is :quit { ui.quit() }
+    ui.run(edit session, screen_options, (edit draft, edit provider) => {
+      with ui.View = edit provider { draft.show(path) }
     })
-  })
+  }) catch e {
+    fail Failure { message: "can't use the terminal: {e}" }
+  }
 
   // If a signal stopped the program, it exits by that signal once main has returned.
   if received is some(signal) { Signals.exit_with_signal(signal) }
   ending
 }
 
-type Failure { message: LogLine }
-
-fn read_transcript(file: cli.File) -> transcript.Transcript {
-  text = io.read_text(file.path()) catch e { fail Failure { message: "{e}" } }
-  transcript.parse(text) catch mistake {
-    reason = system.unquoted_line(mistake.message)
-    fail Failure { message: "{file}, line {mistake.line_number}: {reason}" }
+// Nothing is saved unless every file can be added.
+fn open_archive(path: Path, files: [cli.File]) -> Archive {
+  loaded = folder.load(path)
+  var contents = loaded
+  for file in files {
+    contents.add(folder.read_transcript(file)) catch archive.Refusal(refusal) {
+      fail Failure { message: "{file}: {system.unquoted_line(refusal.reason)}" }
+    }
   }
+
+  if contents != loaded { folder.save(path, contents) }
+  contents
 }
 
 fn run(options: Options) -> ui.Ending {
-  contents = read_transcript(options.file)
-  var board = Board.new(), legend = Legend.new()
-  board.add(contents.scraps) catch _ { fail Failure { message: "the canvas is full" } }
-  for entry in contents.tiles {
-    legend.add(entry) catch _ { fail Failure { message: "a tile has two names" } }
+  path = options.folder.path()
+  if options.files.is_empty() and not folder.has_archive(path) {
+    fail Failure { message: "{options.folder} has no archive. To start one, name a file of scraps" }
   }
 
-  var app = App.new(board, legend)
-  run_on_screen(edit app) catch e { fail Failure { message: "can't use the terminal: {e}" } }
+  _lock = folder.take_over(path)
+  contents = open_archive(path, options.files)
+  var session = Session { app: App.new(contents.board, contents.legend), saved: contents.board }
+
+  // The work is saved however the screen ends, even if the terminal goes away.
+  ending = run_on_screen(edit session, path) catch failure {
+    save_or_print(edit session, path)
+    fail failure
+  }
+
+  save_or_print(edit session, path)
+  ending
+}
+
+fn save_or_print(edit session: Session, path: Path) {
+  session.save(path) catch failure {
+    Console.print(session.app.archive().encode())
+    fail Failure { message: "{failure.message}. What's printed above belongs in archive.json" }
+  }
 }
 
 fn main() -> u8 {

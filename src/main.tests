@@ -1,6 +1,9 @@
 // These tests run the real main on a simulated machine.
 import extra/tui
-import server/scenarios { CommandResult, HostProcess, becomes_true, run_command, start_command }
+import server/scenarios {
+  CommandResult, HostProcess, becomes_true, read_file, run_command, set_disk_fault, start_command,
+  write_file,
+}
 
 const scraps = """
   scrap: West
@@ -42,30 +45,102 @@ fn quit(process: HostProcess) {
   expect process.wait_for_exit(2s) == 0
 }
 
-test "the scraps of a file are shown" with scenarios {
+fn expect_on_reopening(expected: Str) {
+  process = open("world")
+  press(process, "", expected)
+  quit(process)
+}
+
+test "the archive opens as it was left, and the same file adds nothing" with scenarios {
   with_machine(() => {
-    process = open("scraps.txt")
-    expect screen(process).contains("West")
+    process = open("world scraps.txt")
+    press(process, "f\r", "2 scraps in 1 group")
+    quit(process)
+    saved = read_file("world/archive.json")
+    expect_on_reopening("2 scraps in 1 group")
+    quit(open("world scraps.txt"))
+    expect read_file("world/archive.json") == saved
+  })
+}
+
+test "the work is saved after Ctrl-C" with scenarios {
+  with_machine(() => {
+    process = open("world scraps.txt")
+    process.type_text("f\r\x03")
+    expect process.wait_for_exit(2s) == 130
+    expect_on_reopening("2 scraps in 1 group")
+  })
+}
+
+test "the work is saved when the program is told to stop" with scenarios {
+  with_machine(() => {
+    process = open("world scraps.txt")
+    press(process, "f\r", "Locked")
+    process.signal(each(:term, :hup))
+    _ = process.wait_for_exit(10s)
+    expect_on_reopening("2 scraps in 1 group")
+  })
+}
+
+test "work from a second ago survives a power cut" with scenarios {
+  with_machine(() => {
+    press(open("world scraps.txt"), "f\r", "Locked")
+    scenarios.wait(1s)
+    scenarios.power_loss()
+    expect_on_reopening("2 scraps in 1 group")
+  })
+}
+
+test "with a full disk, q waits until the work can be saved" with scenarios {
+  with_machine(() => {
+    process = open("world scraps.txt")
+    set_disk_fault(:full)
+    press(process, "f\rq", "can't save")
+    set_disk_fault(:ok)
+    expect becomes_true(2s, () => not screen(process).contains("can't save"))
+    quit(process)
+    expect_on_reopening("2 scraps in 1 group")
+  })
+}
+
+test "work that can't be saved is printed at the end" with scenarios {
+  with_machine(() => {
+    process = open("world scraps.txt")
+    set_disk_fault(:full)
+    process.type_text("f\r\x03")
+    expect process.wait_for_exit(2s) == 1
+    expect process.terminal_output().contains(`"name": "West"`)
+    set_disk_fault(:ok)
+    expect_on_reopening("2 scraps in 2 groups")
+  })
+}
+
+test "a second window is kept out" with scenarios {
+  with_machine(() => {
+    process = open("world scraps.txt")
+    expect run_command("world").stderr == "lostmap: the archive is open in another window\n"
     quit(process)
   })
 }
 
-test "Ctrl-C isn't a success" with scenarios {
+test "a damaged archive is left alone" with scenarios {
   with_machine(() => {
-    process = open("scraps.txt")
-    process.type_text("\x03")
-    expect process.wait_for_exit(2s) == 130
+    quit(open("world scraps.txt"))
+    write_file("world/archive.json", "shopping list")
+    expect run_command("world scraps.txt").stderr.contains("archive.json is damaged")
+    expect read_file("world/archive.json") == "shopping list"
   })
 }
 
 test "it says why it can't start" with scenarios {
   with_machine(() => {
-    expect run_command("bad.txt") == CommandResult {
+    expect run_command("world scraps.txt bad.txt") == CommandResult {
       exit_code: 1,
       stderr: "lostmap: bad.txt, line 4: the row is 1 wide, but the first is 2\n",
     }
 
-    expect run_command("missing.txt").stderr.contains("no such file")
-    expect run_command("scraps.txt").stderr.contains("can't use the terminal")
+    expect run_command("world").stderr.contains("world has no archive")
+    expect run_command("world missing.txt").stderr.contains("no such file")
+    expect run_command("world scraps.txt").stderr.contains("can't use the terminal")
   })
 }

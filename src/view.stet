@@ -33,6 +33,7 @@ pub fn show(edit app: App) -> keys.Request? {
     })
   }
 
+  if not app.warning.is_empty() { ui.text(app.warning, style: canvas.conflict_style) }
   ui.label(app.message, style: Style { bold: true })
   ui.label(key_hints(app.mode), style: Style { dim: true })
   request

@@ -27,7 +27,7 @@ fn main() {
   }
 
   io.save("scraps.txt", "scrap: West\nversion: 1.0\n..T~\n.#A~\n")
-  :started(child) = exec.start("{program} scraps.txt", options) else panic("it didn't start")
+  :started(child) = exec.start("{program} world scraps.txt", options) else panic("it didn't start")
   terminal = Exec.stream(child, :input) else panic("it has no terminal")
   var screen = tui.Pane.new(80, 24, 0)
   wait_for(terminal, edit screen, "West")
