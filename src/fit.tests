@@ -1,4 +1,4 @@
-import ./fixtures { board_of, positions, scrap_of }
+import ./fixtures { Sketch, board_from, board_of, positions }
 
 fn fits_for_first(board: Board) -> List<Fit> {
   suggest(board, board.pieces[0].group, Rarity.new(board))
@@ -38,26 +38,6 @@ test "the smaller group moves, and a bystander makes room" {
   placed = fits_for_first(board)[0].apply(board, group)
   expect positions(placed) == [(0, 0), (1, 0), (2, 0), (0, 3)]
   expect placed.groups() == board.groups()
-}
-
-type Small = Int where 0 <= it <= 3
-
-data Sketch { cells: [Small; 6], is_tall: Bool, is_patched: Bool, x: Small, y: Small, group: Small }
-
-fn board_from(sketches: [Sketch]) -> Board {
-  var board = Board.new()
-  for index, sketch in sketches {
-    cells = sketch.cells.map(cell => [".", "T", "A", "?"][cell])
-    rows = cells.chunks(if sketch.is_tall { 2 } else { 3 }).map(row => row.join("")).join(" ")
-    board.add([scrap_of("{index}", if sketch.is_patched { "2" } else { "1" }, rows)])
-    piece = board.pieces[index]
-    board.move_group(piece.group, Point { x: sketch.x - piece.x, y: sketch.y - piece.y })
-    if sketches[..index].find_where(other => other.group == sketch.group) is some(mate) {
-      board.lock(board.pieces[mate].group, piece.group)
-    }
-  }
-
-  board
 }
 
 test "the fits are the best that sliding by hand could find" (first: Sketch, rest: List<Sketch>) {

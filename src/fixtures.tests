@@ -43,3 +43,31 @@ pub fn readings_of(words: Str) -> List<Reading> {
 
   readings
 }
+
+pub type Small = Int where 0 <= it <= 3
+
+// A generated scrap. Its few tiles, places and groups make overlaps and ties likely.
+pub data Sketch {
+  cells: [Small; 6],
+  is_tall: Bool,
+  is_patched: Bool,
+  x: Small,
+  y: Small,
+  group: Small,
+}
+
+pub fn board_from(sketches: [Sketch]) -> Board {
+  var board = Board.new()
+  for index, sketch in sketches {
+    cells = sketch.cells.map(cell => [".", "T", "A", "?"][cell])
+    rows = cells.chunks(if sketch.is_tall { 2 } else { 3 }).map(row => row.join("")).join(" ")
+    board.add([scrap_of("{index}", if sketch.is_patched { "2" } else { "1" }, rows)])
+    piece = board.pieces[index]
+    board.move_group(piece.group, Point { x: sketch.x - piece.x, y: sketch.y - piece.y })
+    if sketches[..index].find_where(other => other.group == sketch.group) is some(mate) {
+      board.lock(board.pieces[mate].group, piece.group)
+    }
+  }
+
+  board
+}

@@ -3,6 +3,7 @@ import cli
 import io
 import system
 import ./archive { Archive }
+import ./export
 import ./transcript { Transcript }
 
 pub data Failure { message: LogLine }
@@ -39,6 +40,15 @@ pub fn load(folder: Path) -> Archive {
 pub fn save(folder: Path, contents: Archive) {
   io.save(archive_path(folder), contents.encode()) catch e {
     fail Failure { message: "can't save: {e}" }
+  }
+}
+
+pub fn export_map(folder: Path, contents: Archive) {
+  {
+    io.save("{folder}/sources.jsonl", export.sources_text(contents.board))
+    io.save("{folder}/map.txt", export.map_text(contents))
+  } catch e {
+    fail Failure { message: "can't export: {e}" }
   }
 }
 

@@ -8,7 +8,7 @@ import ./geometry { Point }
 const stride = 5
 
 // What a key asks of the world outside the app.
-pub type Request = quit
+pub type Request = quit | export
 
 pub fn press(edit app: App, key: Key, mods: Mods) -> Request? {
   if key == :char('q') { return :quit }
@@ -17,6 +17,7 @@ pub fn press(edit app: App, key: Key, mods: Mods) -> Request? {
   was_sliding = replace(edit app.is_sliding, false)
   match key {
     :char('o') => app.is_zoomed_out = not app.is_zoomed_out
+    :char('e') => return :export
     :char('z') => app.undo()
     :char('Z') => app.redo()
     _ if app.board.pieces.is_empty() => {}

@@ -47,10 +47,20 @@ fn Session.try_to_save(edit self, path: Path) {
   @save(path) catch failure { @app.warning = "{failure.message} (Ctrl-C quits anyway)" }
 }
 
+fn Session.export(edit self, path: Path) {
+  folder.export_map(path, @app.archive()) catch failure { return @app.say("{failure.message}") }
+  regions = @app.board.groups().size.with_noun("region", "regions")
+  @app.say("Exported {regions} to map.txt and sources.jsonl in the archive's folder.")
+}
+
 fn Session.show(edit self, path: Path) {
-  if view.show(edit @app) is :quit {
-    @try_to_save(path)
-    if not @has_changes() { ui.quit() }
+  match view.show(edit @app) {
+    :quit => {
+      @try_to_save(path)
+      if not @has_changes() { ui.quit() }
+    }
+    :export => @export(path)
+    none => {}
   }
 
   needs_saving = @has_changes() or not @app.warning.is_empty()

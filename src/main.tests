@@ -115,6 +115,19 @@ test "work that can't be saved is printed at the end" with scenarios {
   })
 }
 
+test "e exports the map, or says why it can't" with scenarios {
+  with_machine(() => {
+    process = open("world scraps.txt")
+    press(process, "f\re", "Exported 1 region")
+    expect read_file("world/map.txt")?.contains("1|..T~~=\n  2|.#A~?=\n") == true
+    expect read_file("world/sources.jsonl")?.lines().size == 12
+    set_disk_fault(:full)
+    press(process, "e", "can't export")
+    set_disk_fault(:ok)
+    quit(process)
+  })
+}
+
 test "a second window is kept out" with scenarios {
   with_machine(() => {
     process = open("world scraps.txt")

@@ -1,4 +1,5 @@
 // Traces a cell back to its sources, and finds the cells where they disagree.
+import json { Json }
 import ./board { Board }
 import ./cell { Reading, Verdict }
 import ./geometry { Point }
@@ -6,6 +7,8 @@ import ./scrap { Tile }
 
 // A cell of a scrap. Its column and row count from 1, as in an editor.
 pub data Source { scrap: Text, column: Int, row: Int, tile: Tile? }
+
+pub Source is Json { writes_null = true }
 
 // What one version has to say about a cell.
 pub data Testimony { version: Text, verdict: Verdict, sources: List<Source> }
