@@ -34,6 +34,7 @@ pub data App {
   // The cell in the middle of the screen.
   camera: Point = Point { x: 0, y: 0 },
   is_zoomed_out: Bool = false,
+  shows_help: Bool = false,
   // The only version that the canvas shows, or none for all of them.
   version: Text? = none,
   // What the last key did.

@@ -15,6 +15,7 @@ const agreement_background: Color = :numbered(22)
 const unknown_color: Color = :numbered(243)
 
 const cursor_style = Style { reverse: true, bold: true }
+pub const agreement_style = Style { color: :numbered(231), background: agreement_background }
 pub const conflict_style = Style { color: :numbered(231), background: :numbered(160), bold: true }
 pub const change_style = Style { color: :numbered(231), background: :numbered(91), bold: true }
 

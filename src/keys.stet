@@ -12,12 +12,14 @@ pub type Request = quit | export
 
 pub fn press(edit app: App, key: Key, mods: Mods) -> Request? {
   if key == :char('q') { return :quit }
+  if replace(edit app.shows_help, false) { return none }
 
   app.message.clear()
   was_sliding = replace(edit app.is_sliding, false)
   match key {
     :char('o') => app.is_zoomed_out = not app.is_zoomed_out
     :char('e') => return :export
+    :char('?') => app.shows_help = true
     :char('z') => app.undo()
     :char('Z') => app.redo()
     _ if app.board.pieces.is_empty() => {}

@@ -1,6 +1,6 @@
 // What the screen shows: the canvas, a sidebar, the last message and the main keys.
 import extra/term_ui as ui
-import extra/tui { Style }
+import extra/tui { Run, Style }
 import ./app { App, Mode }
 import ./canvas
 import ./keys
@@ -20,8 +20,16 @@ pub fn show(edit app: App) -> keys.Request? {
     true
   })
 
-  if app.board.pieces.is_empty() {
-    ui.panel("Lost Game Map Assembler", height: :fill, () => ui.text("There are no scraps."))
+  if app.shows_help {
+    help()
+  } else if app.board.pieces.is_empty() {
+    ui.panel(
+      "Lost Game Map Assembler",
+      height: :fill,
+      () => ui.text(
+        "There are no scraps. Press z to undo, or quit and name a file of scraps to add."
+      ),
+    )
   } else {
     ui.row(height: :fill, () => {
       ui.panel(
@@ -35,8 +43,46 @@ pub fn show(edit app: App) -> keys.Request? {
 
   if not app.warning.is_empty() { ui.text(app.warning, style: canvas.conflict_style) }
   ui.label(app.message, style: Style { bold: true })
-  ui.label(key_hints(app.mode), style: Style { dim: true })
+  ui.label(if app.shows_help { "any key: back" } else { key_hints(app.mode) }, style: Style {
+    dim: true,
+  })
+
   request
+}
+
+const key_guide: [(Str, Str)] = [
+  ("arrows, hjkl", "slide the selected group, by five cells with Shift"),
+  ("Tab, g", "select the next scrap (Shift-Tab: previous), or group"),
+  ("f", "suggest fits for the selected group"),
+  ("Enter", "lock the group to the best match that it lies on"),
+  ("u, X", "unlock the selected scrap, or remove it"),
+  ("t", "tidy the canvas, so that no groups overlap"),
+  ("i", "inspect cells, and see their sources"),
+  ("d", "walk through the record of disagreements"),
+  ("v", "show one game version at a time"),
+  ("o", "zoom out or back in"),
+  ("z, Z", "undo, redo"),
+  ("e", "export map.txt and sources.jsonl"),
+  ("q", "quit. The work is saved as you go"),
+]
+
+fn help() {
+  ui.panel("Lost Game Map Assembler", height: :fill, padding: (1, 0), () => {
+    for (names, action) in key_guide { help_row(names, Style { bold: true }, action) }
+    ui.separator()
+    help_row("?", Style {}, "a cell that a menu or a player hid")
+    help_row("T ", canvas.agreement_style, "the selected group agrees with another here")
+    help_row("T!", canvas.conflict_style, "scraps of one version conflict, and most show T")
+    help_row("!!", canvas.conflict_style, "they conflict, and are tied")
+    help_row("≠≠", canvas.change_style, "game versions differ")
+  })
+}
+
+fn help_row(sample: Str, style: Style, meaning: Str) {
+  ui.row(() => {
+    ui.styled_text([Run { text: sample, style }], width: :fixed(14))
+    ui.label(meaning)
+  })
 }
 
 fn canvas_title(app: App) -> Text {
@@ -44,7 +90,7 @@ fn canvas_title(app: App) -> Text {
 }
 
 table key_hints(mode: Mode) -> Str {
-  :arranging     => "arrows slide  Tab next  f fits  Enter lock  i inspect  d disputes  q quit"
+  :arranging     => "arrows slide  Tab next  f fits  Enter lock  e export  ? all keys  q quit"
   :suggesting(_) => "up/down choose  Enter lock  Space place without locking  Esc back"
   :inspecting(_) => "arrows move  Enter select scrap  PgUp/PgDn scroll sources  Esc back"
   :reviewing(_)  => "up/down choose  Enter inspect  PgUp/PgDn scroll sources  Esc back"

@@ -195,3 +195,16 @@ test "whatever is typed, groups keep their shapes, and it can all be undone" (ch
   _ = type_keys(edit app, "z".repeat(typed.size))
   expect app.board == start
 }
+
+test "the help fits a small terminal, and the key that closes it does nothing else" {
+  var app = three_strips()
+  screen = type_keys(edit app, "?")
+  expect screen.contains("game versions differ") and not screen.contains("…")
+  expect type_keys(edit app, "X").contains("3 scraps") and app.board == three_strips().board
+}
+
+test "every mode can be drawn on a tiny terminal" {
+  var app = disputed(), session = ui.Session.new(each((1, 1), (20, 5), (35, 3)))
+  session.send_keys(each("", "uf", "i", "d", "?", "o"))
+  _ = session.render((edit provider) => with ui.View = edit provider { _ = show(edit app) })
+}
