@@ -1,6 +1,8 @@
 // A Session runs the view with no terminal.
+import ./archive
 import ./fixtures { board_of, locked, positions }
 import ./legend { Legend }
+import ./transcript
 import ./geometry { Point }
 
 const right = "\x1b[C"
@@ -204,7 +206,25 @@ test "the help fits a small terminal, and the key that closes it does nothing el
 }
 
 test "every mode can be drawn on a tiny terminal" {
-  var app = disputed(), session = ui.Session.new(each((1, 1), (20, 5), (35, 3)))
+  size = each((1, 1), (20, 5), (35, 3))
+  var app = disputed(), session = ui.Session.new(size)
   session.send_keys(each("", "uf", "i", "d", "?", "o"))
-  _ = session.render((edit provider) => with ui.View = edit provider { _ = show(edit app) })
+  frame = session.render((edit provider) => with ui.View = edit provider { _ = show(edit app) })
+  expect (frame.columns, frame.rows) == size
+}
+
+const sample: [u8] = embed "../sample/emberwick.txt"
+
+test "taking the best fit each time assembles the sample, whichever scrap it starts from" {
+  var contents = archive.Archive {}
+  contents.add(transcript.parse(sample.utf8() else panic("it's text")))
+  var app = App.new(contents.board, contents.legend)
+  _ = type_keys(edit app, "\t".repeat(each(0, 2, 11, 13)) + "f\r".repeat(13))
+
+  // The dungeon isn't on the island.
+  expect type_keys(edit app, "f").contains("Nothing fits it yet.")
+  expect app.board.groups().map(members => members.size) == [14, 1]
+  island = app.board.bounds(app.board.groups()[0]) else panic("it has scraps")
+  expect (island.width(), island.height()) == (40, 20)
+  expect type_keys(edit app, "d").contains("Disagreement 1 of 4")
 }
