@@ -10,7 +10,7 @@ import ./provenance { Dispute }
 import ./rarity { Rarity }
 
 // How far the point of interest may stray from the middle of the screen before the canvas scrolls.
-const slack = Point { x: 5, y: 4 }
+const slack = Point { x: 4, y: 4 }
 
 pub type Mode = arranging | suggesting(Suggestions) | inspecting(cursor: Point) | reviewing(Review)
 
@@ -46,7 +46,7 @@ pub data App {
 pub fn App.new(take board: Board, take legend: Legend) -> App {
   rarity = Rarity.new(board)
   var app = App { board, legend, rarity }
-  app.follow()
+  app.follow(none)
   app
 }
 
@@ -64,18 +64,23 @@ pub fn App.cursor(self) -> Point? {
 
 pub fn App.contact(self) -> Contact? { overlap.best_contact(@board, @piece().group, @rarity) }
 
-// Scrolls the canvas just enough to keep the point of interest near the middle.
-pub fn App.follow(edit self) {
-  if @board.pieces.is_empty() { return }
+// Keeps the point of interest in view. While it's moved step by step, the canvas scrolls as little
+// as it can. After a jump, it's put in the middle.
+pub fn App.follow(edit self, previous: Point?) {
+  focus = @focus() else return
+  if focus == previous { return }
+  if not @is_sliding and @mode is not :inspecting(_) { @camera = focus }
 
-  focus = @focus()
   @camera = Point {
     x: @camera.x.clamp(focus.x - slack.x, focus.x + slack.x),
     y: @camera.y.clamp(focus.y - slack.y, focus.y + slack.y),
   }
 }
 
-fn App.focus(self) -> Point {
+// Returns the point of interest, or none if the board is empty.
+pub fn App.focus(self) -> Point? {
+  if @board.pieces.is_empty() { return none }
+
   match @mode {
     :arranging => @piece().area().center()
     :inspecting(cursor) => cursor
@@ -171,7 +176,7 @@ pub fn App.show_next_version(edit self) {
     versions.first_where(version => if @version is some(shown) { version > shown } else { true })
 }
 
-pub fn App.inspect(edit self) { @mode = :inspecting(@focus()) }
+pub fn App.inspect(edit self) { @mode = :inspecting(@focus() else panic("there's a scrap")) }
 
 // Selects a scrap under the cursor, and another one each time that it's called.
 pub fn App.select_at(edit self, cursor: Point) {

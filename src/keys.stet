@@ -15,6 +15,7 @@ pub fn press(edit app: App, key: Key, mods: Mods) -> Request? {
   if replace(edit app.shows_help, false) { return none }
 
   app.message.clear()
+  previous_focus = app.focus()
   was_sliding = replace(edit app.is_sliding, false)
   match key {
     :char('o') => app.is_zoomed_out = not app.is_zoomed_out
@@ -27,7 +28,7 @@ pub fn press(edit app: App, key: Key, mods: Mods) -> Request? {
     else => press_undoably(edit app, key, mods, was_sliding)
   }
 
-  app.follow()
+  app.follow(previous_focus)
   none
 }
 

@@ -62,13 +62,13 @@ pub fn disputes(board: Board) -> List<Dispute> {
   found
 }
 
-// Returns what the scraps show, as in "1.0 T/#, 1.1 T".
+// Returns what the scraps show, as in "1.0 [T#] 1.1 [T]".
 pub fn Dispute.summary(self) -> Text {
   known = @readings.filter(reading => reading.tile is not none)
   cell.versions(known)
     .map(version => {
       tiles = Set.of(cell.votes(known, version)).map(tile => "{tile}")
-      "{version} {tiles.join("/")}"
+      "{version} [{tiles.join("")}]"
     })
-    .join(", ")
+    .join(" ")
 }

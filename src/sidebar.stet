@@ -69,6 +69,8 @@ fn fit_list(app: App, suggestions: Suggestions) {
       contact = fits[index].contact
       ui.label("{contact.tally.score}", align: :right, width: :fixed(6))
       ui.label(app.board.pieces[contact.piece].scrap.name, width: :fill)
+      if contact.tally.conflicts > 0 { ui.label("{contact.tally.conflicts}{scrap.tie_mark}") }
+      if contact.tally.changes > 0 { ui.label("{contact.tally.changes}{scrap.change_mark}") }
     }))
   })
 

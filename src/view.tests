@@ -33,6 +33,14 @@ test "the canvas follows the selected scrap" {
   expect type_keys(edit app, "o").contains("cd")
 }
 
+test "a scrap that's jumped to is in the middle, and a small slide doesn't scroll" {
+  var app = app_of([("1", "a", 0, 0), ("1", "b", 50, 50)])
+  _ = type_keys(edit app, "\tllv")
+  expect app.camera == Point { x: 50, y: 50 }
+  _ = type_keys(edit app, "L")
+  expect app.camera == Point { x: 53, y: 50 }
+}
+
 test "conflicts and changes are marked, and unknown cells aren't" {
   var app = app_of([("1", "abc?e", 0, 0), ("1", "aX?d?", 0, 0), ("2", "??Y??", 0, 0)])
   expect type_keys(edit app, "").contains("a !!≠≠d e")
@@ -144,7 +152,7 @@ test "a long list of sources scrolls" {
 test "the record of disagreements can be walked" {
   var app = disputed()
   screen = type_keys(edit app, "d")
-  expect screen.contains("! #1 2,1    1 b/#, 2 b") and screen.contains("≠ #1 3,1    1 T, 2 W")
+  expect screen.contains("! #1 2,1    1 [b#] 2 [b]") and screen.contains("≠ #1 3,1    1 [T] 2 [W]")
   expect type_keys(edit app, "j").contains("2: W, agreed")
   expect app.cursor() == Point { x: 2, y: 0 }
 
