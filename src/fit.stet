@@ -1,4 +1,5 @@
 // Suggests where a group belongs, by scoring it against every other group at every offset.
+import cores
 import ./board { Board }
 import ./cell { Reading }
 import ./geometry { Point, Rect }
@@ -21,14 +22,20 @@ pub fn suggest(board: Board, group: Int, rarity: Rarity) -> List<Fit> {
   for members in others { sheets.push(Sheet.new(board, members, edit kinds)) }
 
   scores = kinds.readings[..our_kind_count].map(our_kind => kinds.scores_against(our_kind, rarity))
-  var best = List<Candidate>()
-  for other, sheet in sheets {
-    score_every_shift(our_sheet, sheet, scores, (shift, score) => {
+  found = cores.map(List.filled_by(sheets.size, other => other), other => {
+    var best = List<Candidate>()
+    score_every_shift(our_sheet, sheets[other], scores, (shift, score) => {
       keep_if_best(edit best, Candidate { other, shift, score })
     })
-  }
 
-  best.map(candidate => describe(board, ours, others[candidate.other], candidate.shift, rarity))
+    best
+  })
+
+  ranked = found.flat_map(best => best).sorted_by(candidate => -candidate.score)
+
+  ranked.first_items(max_fits).map(candidate => {
+    describe(board, ours, others[candidate.other], candidate.shift, rarity)
+  })
 }
 
 // Returns the board with the two groups in place, but not locked. The smaller one moves, so that
