@@ -219,6 +219,13 @@ pub fn Board.overlaps(self, index: Size, others: [Size]) -> Bool {
 
 // Returns what these pieces show in each cell of the area that any of them covers.
 pub fn Board.survey(self, members: [Size], area: Rect) -> Map<Point, List<Reading>> {
+  // Nothing is made up: each reading is what its scrap has at that spot.
+  claim every point, readings in result {
+    every reading in readings {
+      members.has(reading.piece) and is_true_reading(@pieces, point, reading)
+    }
+  }
+
   var cells = Map<Point, List<Reading>>()
   for index in members {
     piece = @pieces[index]
@@ -233,6 +240,13 @@ pub fn Board.survey(self, members: [Size], area: Rect) -> Map<Point, List<Readin
   }
 
   cells
+}
+
+spec fn is_true_reading(pieces: [Piece], point: Point, reading: Reading) -> Bool {
+  piece = pieces.get(reading.piece) else return false
+  row = piece.scrap.rows.get(point.y - piece.y) else return false
+  column = point.x - piece.x
+  0 <= column < row.size and row[column] == reading.tile and reading.version == piece.scrap.version
 }
 
 pub fn Board.readings_at(self, point: Point) -> List<Reading> {

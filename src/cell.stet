@@ -120,6 +120,16 @@ pub fn combined(readings: [Reading]) -> Outcome {
 
 // Returns whether two scraps of one version show different tiles.
 pub fn has_conflict(readings: [Reading]) -> Bool {
+  // Unknown cells never make a conflict, and never hide one.
+  claim result == any a in readings {
+    any b in readings {
+      a.version == b.version
+        and a.tile is some(first)
+        and b.tile is some(second)
+        and first != second
+    }
+  }
+
   readings.any(a => readings.any(b => a.version == b.version and differ(a, b)))
 }
 
