@@ -107,15 +107,35 @@ pub fn combined(readings: [Reading]) -> Outcome {
   }
 
   var shown = Outcome.unknown
-  for reading in readings {
-    if reading.tile is none { continue }
+  seen_in = known_versions(readings)
+  for at, version in seen_in {
+    invariant if shown is :tile(tile) {
+      every done in seen_in[..at] { wins(readings, done, tile) }
+    }
 
-    own = in_version(readings, reading.version)
+    invariant (shown is :unknown) == (at == 0)
+
+    own = in_version(readings, version)
     if own is :tied { return :tied }
     shown = if shown is :unknown or shown == own { own } else { :changed }
   }
 
   shown
+}
+
+// Returns each version that saw the cell, once.
+pub fn known_versions(readings: [Reading]) -> List<Text> {
+  claim every reading in readings { reading.tile is none or result.has(reading.version) }
+  claim every version in result {
+    any reading in readings { reading.tile is not none and reading.version == version }
+  }
+
+  var found = List<Text>()
+  for reading in readings {
+    if reading.tile is not none and not found.has(reading.version) { found.push(reading.version) }
+  }
+
+  found
 }
 
 // Returns whether two scraps of one version show different tiles.

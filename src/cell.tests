@@ -42,3 +42,8 @@ test "the order of the scraps doesn't matter" (picks: List<(Small, Small)>) {
   expect combined(readings) == combined(readings.reversed())
   expect verdict(readings, "1") == verdict(readings.reversed(), "1")
 }
+
+test "a town square that everyone photographed is decided quickly" {
+  readings = readings_of("1T ".repeat(2000) + "1# 2T")
+  expect combined(readings) == :tile('T')
+}

@@ -64,10 +64,10 @@ pub fn disputes(board: Board) -> List<Dispute> {
 
 // Returns what the scraps show, as in "1.0 [T#] 1.1 [T]".
 pub fn Dispute.summary(self) -> Text {
-  known = @readings.filter(reading => reading.tile is not none)
-  cell.versions(known)
+  cell.known_versions(@readings)
+    .sorted()
     .map(version => {
-      tiles = Set.of(cell.votes(known, version)).map(tile => "{tile}")
+      tiles = Set.of(cell.votes(@readings, version)).map(tile => "{tile}")
       "{version} [{tiles.join("")}]"
     })
     .join(" ")
