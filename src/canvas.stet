@@ -57,6 +57,11 @@ fn draw_names(edit frame: Frame, board: Board, selected: Size, visible: Rect, ce
 
 // A disagreement has a mark as well as a color, for terminals that show no colors.
 fn appearance(app: App, board: Board, readings: [Reading]) -> (Text, Style) {
+  // Only scraps of other versions cover this cell. A dot keeps their outline in view.
+  if readings.is_empty() {
+    return ("·".pad_end(if app.is_zoomed_out { 1 } else { 2 }), Style { dim: true })
+  }
+
   outcome = cell.combined(readings)
   (mark, style) = if cell.has_conflict(readings) {
     (scrap.tie_mark, conflict_style)

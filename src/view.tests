@@ -133,6 +133,11 @@ test "the canvas can show one version at a time" {
   expect type_keys(edit app, "v").contains("All versions")
 }
 
+test "another version's cells aren't passed off as hidden ones" {
+  var app = app_of([("1", "a?", 0, 0), ("2", "bcd", 1, 0)])
+  expect type_keys(edit app, "v").contains("a ? · · ")
+}
+
 test "the cursor traces a cell, and selects the scraps under it" {
   var app = disputed()
   screen = type_keys(edit app, "i")
