@@ -17,3 +17,25 @@
 5. Any cell of the exported map can be traced to its sources, even those that were outvoted.
 6. A rare tile counts for more in a suggestion than endless grass.
 7. My work is never lost: the archive opens as I left it.
+
+## Other rules
+- A cell that only one version saw shows that version's tile on the combined map, and never on
+  another version's map. A tie in any version is a tie on the combined map.
+- Versions are compared as text, so `1.0` and `v1.0` are different versions.
+- A fit's score adds the weight of each tile that agrees, in any versions, and takes off 40 for a
+  conflict and 20 for a difference between versions. A tile that fills 70% of the known cells weighs
+  2, and one that fills 0.1% weighs 307. The nine best scores above 0 are suggested.
+- When a fit is taken, the group with fewer scraps moves, and any group in its way is set aside.
+- A lock needs at least one known cell that agrees, so scraps that only touch can't be locked.
+  Conflicts don't stop a lock. Each lock joins two groups.
+- Unlocking or removing a scrap splits its group if nothing else holds the parts together.
+- The record of disagreements covers locked scraps only. The canvas marks loose overlaps too.
+- A scrap's rows all have the same width, and have no other lines between them.
+- Scraps are known by name. One that's given again is skipped, and a different one with that name is
+  refused, so to correct a scrap, remove it and add it again. A tile can't be given a second name.
+- If any file is refused, nothing is added.
+- Changes are saved about half a second after they're made, and at the end. If saving fails, `q`
+  doesn't quit, and after Ctrl-C the archive is printed. Undo reaches back to the start of the run.
+- Only one window can have an archive open. A damaged archive is refused, and left as it is.
+- An export replaces the previous one.
+- The canvas reaches a billion cells in each direction.
