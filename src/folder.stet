@@ -9,6 +9,10 @@ import ./transcript { Transcript }
 pub data Failure { message: LogLine }
 
 fn archive_path(folder: Path) -> Path { "{folder}/archive.json" }
+fn map_path(folder: Path) -> Path { "{folder}/map.txt" }
+fn sources_path(folder: Path) -> Path { "{folder}/sources.jsonl" }
+fn map_draft(folder: Path) -> Path { "{folder}/.map.txt.draft" }
+fn sources_draft(folder: Path) -> Path { "{folder}/.sources.jsonl.draft" }
 
 pub fn has_archive(folder: Path) -> Bool {
   io.exists(archive_path(folder)) catch e { fail Failure { message: "{e}" } }
@@ -44,12 +48,34 @@ pub fn save(folder: Path, contents: Archive) {
 }
 
 pub fn export_map(folder: Path, contents: Archive) {
-  {
-    io.save("{folder}/sources.jsonl", export.sources_text(contents.board))
-    io.save("{folder}/map.txt", export.map_text(contents))
-  } catch e {
+  replace_export(folder, export.map_text(contents), export.sources_text(contents.board)) catch e {
+    remove_drafts(folder) catch _ {}  // The next export removes them if this can't.
     fail Failure { message: "can't export: {e}" }
   }
+}
+
+// Two files can't be replaced in one step. So both are written in full first, and then the old map
+// is the first to go and the new one the last to come. Wherever this stops, a map that's in the
+// folder has its own sources beside it.
+fn replace_export(folder: Path, map: Str, sources: Str) {
+  remove_drafts(folder)
+  write_draft(sources_path(folder), sources, sources_draft(folder))
+  write_draft(map_path(folder), map, map_draft(folder))
+  io.remove(map_path(folder))
+  io.rename(sources_draft(folder), sources_path(folder))
+  io.rename(map_draft(folder), map_path(folder))
+}
+
+fn write_draft(path: Path, text: Str, draft: Path) {
+  io.stage(path, text, at: draft)
+
+  // A rename would replace even a file that's been made read-only.
+  _ = io.open_to_write(path, create: false) catch io.Error { reason: :missing, .. } { return }
+}
+
+fn remove_drafts(folder: Path) {
+  io.remove(sources_draft(folder), durable: false)
+  io.remove(map_draft(folder), durable: false)
 }
 
 pub fn read_transcript(file: cli.File) -> Transcript {

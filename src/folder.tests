@@ -1,0 +1,87 @@
+import file_details
+import system { FakeDisk }
+import ./fixtures { locked }
+
+with Fs, Disk, FileInfo, FileControl = FakeDisk.new()
+
+const export_names: List<Text> = ["map.txt", "sources.jsonl"]
+
+fn older() -> Archive { Archive { board: locked([("1", "ab", 0, 0)]) } }
+
+fn newer() -> Archive {
+  Archive { board: locked([("1", "ab", 0, 0), ("2", "bc", 1, 0)]) }
+}
+
+// The text of map.txt and of sources.jsonl. Each is none if it's missing.
+data Exported { map: Text?, sources: Text? }
+
+fn export_of(contents: Archive) -> Exported {
+  Exported { map: export.map_text(contents), sources: export.sources_text(contents.board) }
+}
+
+fn text_of(name: Str) -> Text? {
+  io.read_text("world/{name}") catch io.Error { reason: :missing, .. } { return none }
+}
+
+fn on_disk() -> Exported {
+  Exported { map: text_of("map.txt"), sources: text_of("sources.jsonl") }
+}
+
+fn start_with_older_export() {
+  io.make_folders("world")
+  export_map("world", older())
+}
+
+fn try_newer_export() -> Bool {
+  export_map("world", newer()) catch _ { return false }
+  true
+}
+
+// Checks that a map has its own sources, and that exporting again puts everything right.
+fn expect_sound_export(has_succeeded: Bool) {
+  found = on_disk()
+  if has_succeeded { expect found == export_of(newer()) }
+  if found.map is not none {
+    expect found == export_of(older()) or found == export_of(newer())
+  }
+
+  export_map("world", newer())
+  expect on_disk() == export_of(newer()) and io.list_names("world") == export_names
+}
+
+// The last of these comes after the export has ended, so that each of its calls has a turn.
+const steps = 80
+
+test "whichever call to the disk fails, no map is left beside another's sources" {
+  start_with_older_export()
+  step = each(0..=steps)
+  Fs.failing_calls = [step]
+  has_succeeded = try_newer_export()
+  expect step < steps or Fs.failing_calls != []
+  Fs.failing_calls = []
+  expect_sound_export(has_succeeded)
+}
+
+test "whenever the power fails, no map is left beside another's sources" {
+  start_with_older_export()
+  step = each(0..=steps / 2)
+  Disk.power_loss_after = step
+  has_succeeded = try_newer_export()
+  expect step < steps / 2 or has_succeeded
+  Disk.restart(each(0..10))
+  expect_sound_export(has_succeeded)
+}
+
+test "with room for only one of the files, the older export stays whole" {
+  start_with_older_export()
+  Fs.free_bytes = max(export.map_text(newer()).size, export.sources_text(newer().board).size)
+  expect not try_newer_export()
+  expect on_disk() == export_of(older()) and io.list_names("world") == export_names
+}
+
+test "if either file is read-only, the older export stays whole" {
+  start_with_older_export()
+  file_details.chmod("world/{export_names[each(0, 1)]}", 0o444)
+  expect not try_newer_export()
+  expect on_disk() == export_of(older()) and io.list_names("world") == export_names
+}
