@@ -35,7 +35,8 @@
   refused, so to correct a scrap, remove it and add it again. A tile can't be given a second name.
 - If any file is refused, nothing is added.
 - Changes are saved about half a second after they're made, and at the end. If saving fails, `q`
-  doesn't quit, and after Ctrl-C the archive is printed. Undo reaches back to the start of the run.
+  doesn't quit until a save has worked, even if the change is undone, and after Ctrl-C the archive
+  is printed. Undo reaches back to the start of the run.
 - Only one window can have an archive open. A damaged archive is refused, and left as it is.
 - An export replaces the previous one. If either file can't be written, both stay as they were. If
   it's cut off while it swaps them in, map.txt may be missing, but is never beside other sources.

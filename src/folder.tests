@@ -37,6 +37,11 @@ fn try_newer_export() -> Bool {
   true
 }
 
+fn try_newer_save() -> Bool {
+  save("world", newer()) catch _ { return false }
+  true
+}
+
 // Checks that a map has its own sources, and that exporting again puts everything right.
 fn expect_sound_export(has_succeeded: Bool) {
   found = on_disk()
@@ -49,7 +54,7 @@ fn expect_sound_export(has_succeeded: Bool) {
   expect on_disk() == export_of(newer()) and io.list_names("world") == export_names
 }
 
-// The last of these comes after the export has ended, so that each of its calls has a turn.
+// The last of these comes after the work has ended, so that each of its calls has a turn.
 const steps = 80
 
 test "whichever call to the disk fails, no map is left beside another's sources" {
@@ -84,4 +89,23 @@ test "if either file is read-only, the older export stays whole" {
   file_details.chmod("world/{export_names[each(0, 1)]}", 0o444)
   expect not try_newer_export()
   expect on_disk() == export_of(older()) and io.list_names("world") == export_names
+}
+
+test "whenever the power fails during a save, the older archive or the newer one opens" {
+  io.make_folders("world")
+  save("world", older())
+  step = each(0..=steps / 4)
+  Disk.power_loss_after = step
+  has_succeeded = try_newer_save()
+  expect step < steps / 4 or has_succeeded
+  Disk.restart(each(0..10))
+  found = load("world").encode()
+  expect found == newer().encode() or (not has_succeeded and found == older().encode())
+}
+
+test "an archive that can't be read isn't taken for an empty one" {
+  io.make_folders("world")
+  save("world", older())
+  Fs.denied = ["world/archive.json"]
+  expect load("world") fails Failure { .. }
 }

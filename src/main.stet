@@ -28,13 +28,15 @@ const save_interval = 500ms
 // Esc and a quick second key are two keys, since nothing here uses Alt.
 const screen_options = ui.Options { uses_mouse: false, uses_alt: false }
 
-// `saved` is the board that the folder holds.
-data Session { app: App, saved: Board }
+// `saved` is the board that the folder holds, or none if that isn't known.
+data Session { app: App, saved: Board? }
 
-fn Session.has_changes(self) -> Bool { @app.board != @saved }
+fn Session.has_changes(self) -> Bool { @saved != @app.board }
 
 fn Session.save(edit self, path: Path) {
   if @has_changes() {
+    // A save that fails may still have replaced the file, so undoing the change isn't enough.
+    @saved = none
     folder.save(path, @app.archive())
     @saved = @app.board
   }
@@ -63,8 +65,7 @@ fn Session.show(edit self, path: Path) {
     none => {}
   }
 
-  needs_saving = @has_changes() or not @app.warning.is_empty()
-  if needs_saving and ui.every("save", save_interval) { @try_to_save(path) }
+  if @has_changes() and ui.every("save", save_interval) { @try_to_save(path) }
 }
 
 // Takes over the terminal, runs the view until it ends, and then puts the terminal back.

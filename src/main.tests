@@ -103,6 +103,20 @@ test "with a full disk, q waits until the work can be saved" with scenarios {
   })
 }
 
+test "undoing a change whose save failed halfway puts the old archive back" with scenarios {
+  with_machine(() => {
+    process = open("world scraps.txt")
+
+    // If it's the folder's sync that fails, the file has been replaced all the same.
+    set_disk_fault(:error_after(each(0, 1)))
+    press(process, "X", "can't save")
+    set_disk_fault(:ok)
+    process.type_text("z")
+    quit(process)
+    expect_on_reopening("2 scraps in 2 groups")
+  })
+}
+
 test "work that can't be saved is printed at the end" with scenarios {
   with_machine(() => {
     process = open("world scraps.txt")
