@@ -1,4 +1,5 @@
 import ./fixtures { Sketch, board_from, board_of, positions }
+import ./model
 
 fn fits_for_first(board: Board) -> List<Fit> {
   suggest(board, board.pieces[0].group, Rarity.new(board))
@@ -64,5 +65,34 @@ test "the fits are the best that sliding by hand could find" (first: Sketch, res
     slid.move_group(group, fit.shift)
     theirs = board.members(board.pieces[fit.contact.piece].group)
     expect overlap.tally(slid, ours, theirs, rarity) == fit.contact.tally
+  }
+}
+
+test "the fits and their counts are the plain model's" (first: Sketch, rest: List<Sketch>) {
+  board = board_from([first] + rest.first_items(6))
+  seen = model.sightings(board.pieces)
+  group = board.pieces[0].group
+  var scores = List<Int>()
+  for other in Set.of(board.pieces.map(piece => piece.group).filter(other => other != group)) {
+    for y in -6..=6 {
+      for x in -6..=6 {
+        scores.push(model.overlap_counts(seen, group, other, x, y).score)
+      }
+    }
+  }
+
+  fits = fits_for_first(board)
+  best = scores.filter(score => score > 0).sorted().reversed()
+  expect fits.map(fit => fit.contact.tally.score) == best.first_items(9)
+
+  var offered = Set<(Int, Point)>()
+  for fit in fits {
+    other = board.pieces[fit.contact.piece].group
+    Tally { agreements, conflicts, changes, score, .. } = fit.contact.tally
+    expect model.Counts { agreements, conflicts, changes, score }
+      == model.overlap_counts(seen, group, other, fit.shift.x, fit.shift.y)
+
+    expect other != group and not offered.has((other, fit.shift))
+    offered.add((other, fit.shift))
   }
 }

@@ -12,6 +12,23 @@ pub type Match = no_evidence | agreement | conflict | change
 const conflict_cost = 40
 const change_cost = 20
 
+// Both sides saw the cell in this version, and none of their scraps of it show the same tile.
+spec fn conflicts_in(ours: [Reading], theirs: [Reading], version: Str) -> Bool {
+  has_seen(ours, version) and has_seen(theirs, version) and every a in ours {
+    every b in theirs {
+      if a.version == version and b.version == version { a.tile is none or a.tile != b.tile }
+    }
+  }
+}
+
+spec fn has_seen(readings: [Reading], version: Str) -> Bool {
+  any reading in readings { reading.version == version and reading.tile is not none }
+}
+
+spec fn has_tile(readings: [Reading], tile: Tile) -> Bool {
+  any reading in readings { reading.tile == some(tile) }
+}
+
 pub fn compare(ours: [Reading], theirs: [Reading]) -> Match {
   // Unknown cells never count as agreement or conflict.
   claim (result is :no_evidence)
@@ -30,6 +47,14 @@ pub fn compare(ours: [Reading], theirs: [Reading]) -> Match {
           and a.tile != b.tile
       )
     )
+  }
+
+  // A conflict in any one version is reported, whatever the other versions show.
+  claim (result is :conflict) == any a in ours { conflicts_in(ours, theirs, a.version) }
+
+  // Otherwise a tile that both sides show is an agreement, in any versions.
+  claim if result is not :conflict {
+    (result is :agreement) == any a in ours { a.tile is some(tile) and has_tile(theirs, tile) }
   }
 
   // Between two single scraps, that leaves no choice.
@@ -81,6 +106,29 @@ pub data Tally {
 pub fn Tally.add(edit self, ours: [Reading], theirs: [Reading], rarity: Rarity) {
   // A cell that's unknown on either side changes neither the counts nor the score.
   claim if ours.all(a => a.tile is none) or theirs.all(b => b.tile is none) { self == old self }
+
+  // Any other cell is counted once, as what it is.
+  spec found = compare(ours, theirs)
+  claim @agreements == old @agreements + if found is :agreement { 1 } else { 0 }
+  claim @conflicts == old @conflicts + if found is :conflict { 1 } else { 0 }
+  claim @changes == old @changes + if found is :change { 1 } else { 0 }
+  claim if found is :conflict { @score == old @score - 40 }
+  claim if found is :change { @score == old @score - 20 }
+
+  // An agreement adds the weight of the rarest tile that both sides show.
+  claim if found is :agreement {
+    any a in ours {
+      a.tile is some(tile) and has_tile(theirs, tile) and @score == old @score + rarity.weight(tile)
+    }
+  }
+
+  claim if found is :agreement {
+    every a in ours {
+      if a.tile is some(tile) and has_tile(theirs, tile) {
+        @score >= old @score + rarity.weight(tile)
+      }
+    }
+  }
 
   match compare(ours, theirs) {
     :no_evidence => {}

@@ -1,4 +1,5 @@
-import ./fixtures { board_of, readings_of }
+import ./fixtures { Sketch, board_from, board_of, readings_of }
+import ./model
 
 fn contact_of(layout: [(Str, Str, Int, Int)]) -> Contact? {
   board = board_of(layout)
@@ -11,6 +12,12 @@ test "a cell of one group is compared with a cell of another" {
   expect compare(readings_of("1T"), readings_of("1# 1T")) == :agreement
   expect compare(readings_of("1T"), readings_of("1? 2#")) == :change
   expect compare(readings_of("1T"), readings_of("1# 2T 2T")) == :conflict
+}
+
+test "one version doesn't hide another's conflict" {
+  expect compare(readings_of("1T 2#"), readings_of("1. 2#")) == :conflict
+  expect compare(readings_of("2# 1T"), readings_of("1.")) == :conflict
+  expect compare(readings_of("1T 1? 2?"), readings_of("1. 1? 2T")) == :conflict
 }
 
 test "an overlap counts each kind of cell, and leaves out the unknown ones" {
@@ -29,4 +36,28 @@ test "a difference between versions is a change, and not a conflict" {
 test "the best contact is one that agrees" {
   expect contact_of([("1", "abc", 0, 0), ("1", "abc", 3, 0)]) is none
   expect contact_of([("1", "abc", 0, 0), ("1", "?", 0, 0), ("1", "xc", 1, 0)])?.piece == 2
+}
+
+// Unlike a fit, this overlap may score 0 or less, so it often has conflicts.
+test "two groups are counted as the plain model counts them" (
+  ours: List<Sketch>,
+  theirs: List<Sketch>,
+) {
+  board = board_from(
+    ours.first_items(4).map(sketch => Sketch { ..sketch, group: 0 })
+      + theirs.first_items(4).map(sketch => Sketch { ..sketch, group: 1 })
+  )
+
+  [larger, smaller] = board.groups() else return
+  (group, other) = (board.pieces[larger[0]].group, board.pieces[smaller[0]].group)
+  seen = model.sightings(board.pieces)
+  for y in -2..=2 {
+    for x in -2..=2 {
+      Tally { agreements, conflicts, changes, score, .. } =
+        tally(board, larger, smaller, Rarity.new(board), Point { x, y })
+
+      expect model.Counts { agreements, conflicts, changes, score }
+        == model.overlap_counts(seen, group, other, x, y)
+    }
+  }
 }

@@ -1,0 +1,67 @@
+// A slow, plain version of the rules in SPEC.md and NOTES.md, for tests to compare the program
+// with. It reads the pieces' fields, and must call none of the program's functions.
+import ./board { Piece }
+
+// A known cell of a scrap, at its place on the canvas.
+pub data Sighting { x: Int, y: Int, version: Text, tile: Char, group: Int }
+
+pub fn sightings(pieces: [Piece]) -> List<Sighting> {
+  var found = List<Sighting>()
+  for piece in pieces {
+    for row, cells in piece.scrap.rows {
+      for column, cell in cells {
+        found.push(Sighting {
+          x: piece.x + column,
+          y: piece.y + row,
+          version: piece.scrap.version,
+          tile: cell else continue,
+          group: piece.group,
+        })
+      }
+    }
+  }
+
+  found
+}
+
+pub fn weight(all: [Sighting], tile: Char) -> Int {
+  count = all.count(seen => seen.tile == tile)
+  var root = 10
+  while (root + 1) * (root + 1) * count <= 100 * all.size { root += 1 }
+  root - 9
+}
+
+pub data Counts { agreements: Int = 0, conflicts: Int = 0, changes: Int = 0, score: Int = 0 }
+
+// Compares two groups as they would lie if ours moved right by x and down by y.
+pub fn overlap_counts(all: [Sighting], ours: Int, theirs: Int, x: Int, y: Int) -> Counts {
+  var meetings = Map<(Int, Int), List<(Sighting, Sighting)>>()
+  for a in all {
+    if a.group != ours { continue }
+    for b in all {
+      if b.group == theirs and a.x + x == b.x and a.y + y == b.y {
+        meetings.get_or_insert((b.x, b.y), []).push((a, b))
+      }
+    }
+  }
+
+  var counts = Counts {}
+  for _, pairs in meetings {
+    within_versions =
+      pairs.filter(((a, b)) => a.version == b.version).group_by(((a, _)) => copy a.version)
+
+    matches = pairs.filter(((a, b)) => a.tile == b.tile)
+    if within_versions.any((_, same) => same.all(((a, b)) => a.tile != b.tile)) {
+      counts.conflicts += 1
+      counts.score -= 40
+    } else if matches.map(((a, _)) => weight(all, a.tile)).max() is some(best) {
+      counts.agreements += 1
+      counts.score += best
+    } else {
+      counts.changes += 1
+      counts.score -= 20
+    }
+  }
+
+  counts
+}
