@@ -38,6 +38,16 @@ spec fn wins(readings: [Reading], version: Str, tile: Tile) -> Bool {
   }
 }
 
+spec fn has_winner(readings: [Reading], version: Str) -> Bool {
+  any tile: Tile { wins(readings, version, tile) }
+}
+
+spec fn wins_everywhere(readings: [Reading], tile: Tile) -> Bool {
+  every reading in readings {
+    reading.tile is none or wins(readings, reading.version, tile)
+  }
+}
+
 // Returns the tiles that the scraps of a version show, one for each scrap.
 pub fn votes(readings: [Reading], version: Str) -> List<Tile> {
   claim every tile: Tile {
@@ -65,12 +75,21 @@ pub fn verdict(readings: [Reading], version: Str) -> Verdict {
 
   claim (result is :unseen) == readings.all(each => each.version != version or each.tile is none)
 
+  // An outvoted scrap is never passed off as agreeing.
+  claim if result.tile() is some(tile) {
+    (result is :agreed(_)) == every reading in readings {
+      reading.version != version or reading.tile is none or reading.tile == some(tile)
+    }
+  }
+
   count_votes(votes(readings, version))
 }
 
 // Returns what the map of one version shows.
 pub fn in_version(readings: [Reading], version: Str) -> Outcome {
   claim every tile: Tile { (result == :tile(tile)) == wins(readings, version, tile) }
+  claim (result is :unknown) == readings.all(each => each.version != version or each.tile is none)
+  claim result is not :changed
 
   // A version's map never shows a tile that none of its scraps saw.
   claim if result is :tile(tile) {
@@ -93,10 +112,16 @@ pub fn combined(readings: [Reading]) -> Outcome {
   claim if result is :tile(tile) { readings.any(reading => reading.tile == some(tile)) }
 
   // No version is outvoted, however few its scraps are.
-  claim if result is :tile(tile) {
-    every reading in readings {
-      reading.tile is none or wins(readings, reading.version, tile)
-    }
+  claim if result is :tile(tile) { wins_everywhere(readings, tile) }
+
+  // A tile that wins in every version that saw the cell is shown.
+  claim every tile: Tile {
+    if wins_everywhere(readings, tile) { result is :unknown or result == :tile(tile) }
+  }
+
+  // A tie in any version is a tie. What's left is that the versions have different winners.
+  claim (result is :tied) == any reading in readings {
+    reading.tile is not none and not has_winner(readings, reading.version)
   }
 
   // A tile that all the sources agree on is shown.
@@ -113,6 +138,7 @@ pub fn combined(readings: [Reading]) -> Outcome {
       every done in seen_in[..at] { wins(readings, done, tile) }
     }
 
+    invariant every done in seen_in[..at] { has_winner(readings, done) }
     invariant (shown is :unknown) == (at == 0)
 
     own = in_version(readings, version)
@@ -155,6 +181,12 @@ pub fn has_conflict(readings: [Reading]) -> Bool {
 
 // Returns whether any two scraps show different tiles, whatever their versions.
 pub fn has_disagreement(readings: [Reading]) -> Bool {
+  claim result == any a in readings {
+    any b in readings {
+      a.tile is some(first) and b.tile is some(second) and first != second
+    }
+  }
+
   readings.any(a => readings.any(b => differ(a, b)))
 }
 
@@ -164,5 +196,10 @@ fn differ(a: Reading, b: Reading) -> Bool {
 
 // Returns the versions that cover the cell, in order.
 pub fn versions(readings: [Reading]) -> List<Text> {
+  claim every version: Text {
+    result.count(each => each == version)
+      == if readings.any(reading => reading.version == version) { 1 } else { 0 }
+  }
+
   Set.of(readings.map(reading => reading.version)).keys().sorted()
 }

@@ -34,6 +34,10 @@ test "an outvoted scrap is still a conflict" {
   expect combined(readings) == :tile('T') and has_conflict(readings)
 }
 
+test "the same majority in every version is shown" {
+  expect combined(readings_of("1T 1T 1# 2. 2T 2T 3?")) == :tile('T')
+}
+
 type Small = Int where 0 <= it <= 2
 
 test "the order of the scraps doesn't matter" (picks: List<(Small, Small)>) {
