@@ -193,19 +193,64 @@ pub fn Board.remove(edit self, index: Size) {
 // Returns the members of each group, with the largest group first. People know a group by its
 // place in this list, counted from 1.
 pub fn Board.groups(self) -> List<List<Size>> {
+  // Every piece is listed once.
+  claim every index: Size {
+    result.sum(members => members.count_of(index)) == if index < @pieces.size { 1 } else { 0 }
+  }
+
+  // Each list is one whole group.
+  claim every members in result { is_whole_group(@pieces, members) }
+
   var groups = Map<Int, List<Size>>()
-  for index, piece in @pieces { groups.get_or_insert(piece.group, []).push(index) }
+  for index, piece in @pieces {
+    invariant every member: Size {
+      groups.values().sum(members => members.count_of(member)) == if member < index { 1 } else { 0 }
+    }
+
+    invariant every group, members in groups {
+      members.size > 0
+        and every member in members { member < index and @pieces[member].group == group }
+    }
+
+    invariant every member in 0..index {
+      groups.get(@pieces[member].group) is some(members) and members.has(member)
+    }
+
+    groups.get_or_insert(piece.group, []).push(index)
+  }
+
   groups.values().sorted_by(members => -members.size)
+}
+
+spec fn is_whole_group(pieces: [Piece], members: [Size]) -> Bool {
+  leader = members.first() else return false
+  first = pieces.get(leader) else return false
+  every index, piece in pieces { members.has(index) == (piece.group == first.group) }
 }
 
 pub fn Board.everything(self) -> List<Size> { List.filled_by(@pieces.size, index => index) }
 
 pub fn Board.members(self, group: Int) -> List<Size> {
+  claim every index: Size {
+    result.count_of(index)
+      == if index < @pieces.size and @pieces[index].group == group { 1 } else { 0 }
+  }
+
   @everything().filter(index => @pieces[index].group == group)
 }
 
 // Returns the smallest rectangle around these pieces, or none if there aren't any.
 pub fn Board.bounds(self, members: [Size]) -> Rect? {
+  // No cell of theirs is cut off.
+  claim (result is none) == members.is_empty()
+  claim if result is some(area) {
+    every index in members {
+      every point: Point {
+        if covers(@pieces, index, point) { is_inside(area, point) }
+      }
+    }
+  }
+
   var bounds = @pieces[try members.first()].area()
   for index in members { bounds = bounds.union(@pieces[index].area()) }
   bounds
@@ -226,12 +271,43 @@ pub fn Board.survey(self, members: [Size], area: Rect) -> Map<Point, List<Readin
     }
   }
 
+  // No source is left out of a cell, and none gets a second vote.
+  claim every point: Point {
+    every source: Size {
+      times_read(result, point, source)
+        == if is_inside(area, point) and covers(@pieces, source, point) {
+          members.count_of(source)
+        } else {
+          0
+        }
+    }
+  }
+
+  // A gap isn't listed at all.
+  claim every _, readings in result { readings.size > 0 }
+
   var cells = Map<Point, List<Reading>>()
-  for index in members {
+  for at, index in members {
+    invariant every spot: Point {
+      every source: Size {
+        times_read(cells, spot, source)
+          == if is_inside(area, spot) and covers(@pieces, source, spot) {
+            members[..at].count_of(source)
+          } else {
+            0
+          }
+      }
+    }
+
     piece = @pieces[index]
     covered = piece.area().intersection(area) else continue
+    spec earlier = cells
     for y in covered.top..covered.bottom {
+      invariant has_added(earlier, cells, index, covered, covered.left, y)
+
       for x in covered.left..covered.right {
+        invariant has_added(earlier, cells, index, covered, x, y)
+
         point = Point { x, y }
         reading = Reading { piece: index, version: piece.scrap.version, tile: piece.tile_at(point) }
         cells.get_or_insert(point, []).push(reading)
@@ -240,6 +316,47 @@ pub fn Board.survey(self, members: [Size], area: Rect) -> Map<Point, List<Readin
   }
 
   cells
+}
+
+spec fn times_read(cells: Map<Point, List<Reading>>, point: Point, source: Int) -> Int {
+  if cells.get(point) is some(readings) {
+    readings.count(reading => reading.piece == source)
+  } else {
+    0
+  }
+}
+
+// The source has been read once more in each cell of the area that comes before x and y.
+spec fn has_added(
+  before: Map<Point, List<Reading>>,
+  after: Map<Point, List<Reading>>,
+  added: Int,
+  area: Rect,
+  x: Int,
+  y: Int,
+) -> Bool {
+  every point: Point {
+    every source: Size {
+      times_read(after, point, source)
+        == times_read(before, point, source)
+          + if source == added
+              and is_inside(area, point)
+              and (point.y < y or (point.y == y and point.x < x)) {
+                1
+              } else {
+                0
+              }
+    }
+  }
+}
+
+spec fn is_inside(area: Rect, point: Point) -> Bool {
+  area.left <= point.x < area.right and area.top <= point.y < area.bottom
+}
+
+spec fn covers(pieces: [Piece], index: Int, point: Point) -> Bool {
+  piece = pieces.get(index) else return false
+  0 <= point.x - piece.x < piece.scrap.width and 0 <= point.y - piece.y < piece.scrap.rows.size
 }
 
 spec fn is_true_reading(pieces: [Piece], point: Point, reading: Reading) -> Bool {

@@ -15,13 +15,48 @@ pub data Testimony { version: Text, verdict: Verdict, sources: List<Source> }
 
 // Sorts the readings at a point by version.
 pub fn testimonies(board: Board, point: Point, readings: [Reading]) -> List<Testimony> {
-  cell.versions(readings).map(version => Testimony {
+  // Each version that covers the cell has its say, and all of its readings are listed there.
+  claim every reading in readings {
+    result.any(testimony => testimony.version == reading.version)
+  }
+
+  claim every testimony in result { is_full_account(board, point, readings, testimony) }
+
+  cell.versions(readings).map(version => testimony_of(board, point, readings, version))
+}
+
+fn testimony_of(board: Board, point: Point, readings: [Reading], version: Str) -> Testimony {
+  claim result.version == version and is_full_account(board, point, readings, result)
+  claim result.verdict == cell.verdict(readings, version)
+
+  Testimony {
     version,
     verdict: cell.verdict(readings, version),
     sources: readings
       .filter(reading => reading.version == version)
       .map(reading => source_of(board, point, reading)),
-  })
+  }
+}
+
+// There's one source for each reading of the version, whether it won, lost or was hidden.
+spec fn is_full_account(
+  board: Board,
+  point: Point,
+  readings: [Reading],
+  testimony: Testimony,
+) -> Bool {
+  own = readings.filter(reading => reading.version == testimony.version)
+  testimony.sources.size == own.size
+    and every at, reading in own { cites(board, point, reading, testimony.sources[at]) }
+}
+
+// The source names the reading's scrap, and the column and row that it has at this point.
+spec fn cites(board: Board, point: Point, reading: Reading, source: Source) -> Bool {
+  piece = board.pieces.get(reading.piece) else return false
+  source.scrap == piece.scrap.name
+    and source.column == point.x - piece.x + 1
+    and source.row == point.y - piece.y + 1
+    and source.tile == reading.tile
 }
 
 fn source_of(board: Board, point: Point, reading: Reading) -> Source {
