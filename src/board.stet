@@ -38,6 +38,16 @@ pub fn Board.of(take pieces: List<Piece>) -> Board {
 
 // Lays scraps out below everything else, each by itself.
 pub fn Board.add(edit self, scraps: [Scrap]) {
+  // What's there stays as it is, and each new scrap is locked to nothing.
+  claim if fails { identical(self, old self) }
+  claim (old @pieces).is_prefix_of(@pieces)
+  claim if succeeds {
+    @pieces.size == old @pieces.size + scraps.size and every at, scrap in scraps {
+      @pieces[old @pieces.size + at].scrap.value == scrap
+        and is_loose(@pieces, old @pieces.size + at)
+    }
+  }
+
   origin = Point { x: 0, y: 0 }
   rects = scraps.map(scrap => Rect.new(origin, scrap.width, scrap.rows.size))
   first_group = @unused_group()
@@ -52,6 +62,11 @@ pub fn Board.add(edit self, scraps: [Scrap]) {
   }
 
   @pieces.append(added)
+}
+
+spec fn is_loose(pieces: [Piece], index: Int) -> Bool {
+  own = pieces.get(index) else return false
+  every other, piece in pieces { other == index or piece.group != own.group }
 }
 
 fn Board.unused_group(self) -> Int {
@@ -90,7 +105,7 @@ pub fn Board.move_group(edit self, group: Int, shift: Point) {
 }
 
 // The same scraps are in the same groups, and every offset within a group is exactly as it was.
-spec fn is_rigid_motion(before: [Piece], after: [Piece]) -> Bool {
+pub spec fn is_rigid_motion(before: [Piece], after: [Piece]) -> Bool {
   after.size == before.size
     and every i, piece in before {
       after[i].scrap == piece.scrap and after[i].group == piece.group
@@ -111,6 +126,7 @@ fn stays_on_canvas(piece: Piece, shift: Point) -> Bool {
 // Moves these groups to free space below the rest.
 pub fn Board.set_aside(edit self, groups: [Int]) {
   claim is_rigid_motion(old @pieces, @pieces)
+  claim every i, before in old @pieces { groups.has(before.group) or @pieces[i] == before }
 
   staying = @everything().filter(index => not groups.has(@pieces[index].group))
   areas = groups.map(group => @bounds(@members(group)) else panic("a group has a member"))
@@ -137,16 +153,53 @@ pub fn Board.unlock(edit self, index: Size) {
   require index < @pieces.size
 
   claim is_regrouping(old @pieces, @pieces)
+  claim is_loose(@pieces, index)
+
+  // Other groups stay as they are, and nothing is locked that wasn't.
+  claim every i, before in old @pieces {
+    before.group == (old @pieces)[index].group or @pieces[i] == before
+  }
+
+  claim every i, a in old @pieces {
+    every j, b in old @pieces { a.group == b.group or @pieces[i].group != @pieces[j].group }
+  }
 
   rest = @members(@pieces[index].group).filter(member => member != index)
-  for cluster in @clusters(rest) {
+  clusters = @clusters(rest)
+  for at, cluster in clusters {
+    invariant is_splitting(old @pieces, @pieces, index)
+    invariant every done in clusters[..at] {
+      every member in done { @pieces[member].group != @pieces[index].group }
+    }
+
     group = @unused_group()
-    for member in cluster { @pieces[member].group = group }
+    spec earlier = @pieces
+    for count, member in cluster {
+      invariant @pieces.size == earlier.size and every i, piece in earlier {
+        @pieces[i].group == if cluster[..count].has(i) { group } else { piece.group }
+      }
+
+      invariant is_regrouping(earlier, @pieces)
+
+      @pieces[member].group = group
+    }
   }
 }
 
+// Only the mates of this piece have other groups, and none of them has joined a stranger.
+spec fn is_splitting(before: [Piece], after: [Piece], index: Int) -> Bool {
+  0 <= index < before.size
+    and is_regrouping(before, after)
+    and every i, piece in before {
+      (i != index and piece.group == before[index].group) or after[i].group == piece.group
+    }
+    and every i, a in before {
+      every j, b in before { a.group == b.group or after[i].group != after[j].group }
+    }
+}
+
 // The same scraps are in the same places.
-spec fn is_regrouping(before: [Piece], after: [Piece]) -> Bool {
+pub spec fn is_regrouping(before: [Piece], after: [Piece]) -> Bool {
   after.size == before.size and every i, piece in before {
     after[i].scrap == piece.scrap and after[i].x == piece.x and after[i].y == piece.y
   }
@@ -154,10 +207,23 @@ spec fn is_regrouping(before: [Piece], after: [Piece]) -> Bool {
 
 // Splits pieces into sets that hold together, each by a chain of overlaps that agree somewhere.
 fn Board.clusters(self, members: [Size]) -> List<List<Size>> {
+  claim every index: Size {
+    members.has(index) == any cluster in result { cluster.has(index) }
+  }
+
   var clusters = List<List<Size>>(), waiting = copy members
   while waiting.pop() is some(first) {
+    invariant every index: Size {
+      members.has(index) == (waiting.has(index) or any done in clusters { done.has(index) })
+    }
+
     var cluster: List<Size> = [first], next = 0
     while next < cluster.size {
+      invariant every index: Size {
+        members.has(index)
+          == (waiting.has(index) or cluster.has(index) or any done in clusters { done.has(index) })
+      }
+
       piece = @pieces[cluster[next]]
       linked = waiting.filter(other => agree_somewhere(piece, @pieces[other]))
       waiting.retain(other => not linked.has(other))
@@ -185,6 +251,9 @@ fn agree_somewhere(a: Piece, b: Piece) -> Bool {
 
 pub fn Board.remove(edit self, index: Size) {
   require index < @pieces.size
+
+  // Only that scrap goes, and the others stay where they are.
+  claim is_regrouping((old @pieces).without(index), @pieces)
 
   @unlock(index)
   @pieces.remove(index)

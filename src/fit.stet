@@ -1,6 +1,6 @@
 // Suggests where a group belongs, by scoring it against every other group at every offset.
 import cores
-import ./board { Board }
+import ./board { Board, is_rigid_motion }
 import ./cell { Reading }
 import ./geometry { Point, Rect }
 import ./overlap { Contact, Tally }
@@ -41,6 +41,18 @@ pub fn suggest(board: Board, group: Int, rarity: Rarity) -> List<Fit> {
 // Returns the board with the two groups in place, but not locked. The smaller one moves, so that
 // the map grows where it lies, and any group that's in its way is set aside.
 pub fn Fit.apply(self, board: Board, group: Int) -> Board {
+  claim if succeeds { is_rigid_motion(board.pieces, result.pieces) }
+
+  // Whichever group moves, the two end up at the offset that was scored.
+  claim if succeeds and board.pieces.get(@contact.piece) is some(target) and target.group != group {
+    every i, ours in board.pieces {
+      if ours.group == group {
+        result.pieces[i].x - result.pieces[@contact.piece].x == ours.x + @shift.x - target.x
+          and result.pieces[i].y - result.pieces[@contact.piece].y == ours.y + @shift.y - target.y
+      }
+    }
+  }
+
   other = board.pieces[@contact.piece].group
   (moving, shift) = if board.members(group).size <= board.members(other).size {
     (group, @shift)
@@ -53,6 +65,8 @@ pub fn Fit.apply(self, board: Board, group: Int) -> Board {
   moved = placed.members(moving)
   var in_the_way = Set<Int>()
   for index, piece in placed.pieces {
+    invariant not in_the_way.has(group) and not in_the_way.has(other)
+
     if piece.group != group and piece.group != other and placed.overlaps(index, moved) {
       in_the_way.add(piece.group)
     }
