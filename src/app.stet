@@ -21,27 +21,29 @@ pub data Review { disputes: Frozen<List<Dispute>>, chosen: Size }
 
 pub fn Review.dispute(self) -> Dispute { @disputes.value[@chosen] }
 
-pub data App {
-  board: Board,
-  legend: Legend,
-  rarity: Rarity,
-  history: History = History.new(),
+pub type App {
+  pub readonly board: Board,
+  pub readonly legend: Legend,
+  pub readonly rarity: Rarity,
+  pub history: History = History.new(),
   // Whether the last key slid a group. A run of slides is undone in one step.
-  is_sliding: Bool = false,
+  pub is_sliding: Bool = false,
   // A piece of the board, unless the board is empty.
-  selected: Size = 0,
-  mode: Mode = :arranging,
+  pub selected: Size = 0,
+  pub mode: Mode = :arranging,
   // The cell in the middle of the screen.
-  camera: Point = Point { x: 0, y: 0 },
-  is_zoomed_out: Bool = false,
-  shows_help: Bool = false,
+  pub camera: Point = Point { x: 0, y: 0 },
+  pub is_zoomed_out: Bool = false,
+  pub shows_help: Bool = false,
   // The only version that the canvas shows, or none for all of them.
-  version: Text? = none,
+  pub version: Text? = none,
   // What the last key did.
-  message: Text = "",
+  pub message: Text = "",
   // Why the work isn't saved. Unlike a message, it stays until that's mended.
-  warning: Text = "",
+  pub warning: Text = "",
 }
+  // The weights are never stale.
+  claim @rarity.is_count_of(@board.pieces)
 
 pub fn App.new(take board: Board, take legend: Legend) -> App {
   rarity = Rarity.new(board)
@@ -141,9 +143,10 @@ pub fn App.preview(edit self, take fits: List<Fit>, chosen: Size) {
 }
 
 pub fn App.accept(edit self, suggestions: Suggestions, locks: Bool) {
-  @board = suggestions.preview
+  chosen = suggestions.fits[suggestions.chosen]
+  @board = chosen.apply(@board, @piece().group)
   @mode = :arranging
-  if locks { @lock_to(suggestions.fits[suggestions.chosen].contact) }
+  if locks { @lock_to(chosen.contact) }
 }
 
 // Leaves the largest group where it is, and lays out the others below it.

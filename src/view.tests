@@ -92,6 +92,13 @@ test "every scrap can be removed" {
   expect type_keys(edit app, "XXl\t").contains("There are no scraps.")
 }
 
+test "a removed scrap no longer counts toward the weights" {
+  var app = app_of([("1", "A", 0, 0), ("1", "A", 0, 0), ("1", "......... .........", 0, 9)])
+  expect type_keys(edit app, "").contains("score 22")
+  expect type_keys(edit app, "{shift_tab}X").contains("score 1 ")
+  expect type_keys(edit app, "z\t").contains("score 22")
+}
+
 fn three_strips() -> App {
   app_of([("1", "..ab", 0, 0), ("1", "ab..", 0, 30), ("1", "b..~", 0, 60)])
 }
