@@ -103,6 +103,17 @@ pub fn App.select_next(edit self, step: Int) {
 }
 
 pub fn App.slide(edit self, shift: Point) {
+  // The selected group moves by just that much, and nothing else does.
+  claim if succeeds {
+    every i, before in old @board.pieces {
+      if before.group == (old @board.pieces)[old @selected].group {
+        @board.pieces[i].x == before.x + shift.x and @board.pieces[i].y == before.y + shift.y
+      } else {
+        @board.pieces[i] == before
+      }
+    }
+  }
+
   @board.move_group(@piece().group, shift)
   @is_sliding = true
 }

@@ -106,10 +106,13 @@ pub fn Board.move_group(edit self, group: Int, shift: Point) {
 
 // The same scraps are in the same groups, and every offset within a group is exactly as it was.
 pub spec fn is_rigid_motion(before: [Piece], after: [Piece]) -> Bool {
+  keeps_offsets(before, after) and every i, piece in before { after[i].group == piece.group }
+}
+
+// The same scraps are there, and any two that were locked together are still at the same offset.
+pub spec fn keeps_offsets(before: [Piece], after: [Piece]) -> Bool {
   after.size == before.size
-    and every i, piece in before {
-      after[i].scrap == piece.scrap and after[i].group == piece.group
-    }
+    and every i, piece in before { after[i].scrap == piece.scrap }
     and every i, a in before {
       every j, b in before {
         if a.group == b.group {

@@ -1,7 +1,7 @@
 // What each key does.
 import extra/tui { Key, Mods }
 import ./app { App, Review, Suggestions }
-import ./board { OffCanvas }
+import ./board { OffCanvas, keeps_offsets }
 import ./geometry { Point }
 
 // How many cells a direction moves with Shift.
@@ -11,6 +11,9 @@ const stride = 5
 pub type Request = quit | export
 
 pub fn press(edit app: App, key: Key, mods: Mods) -> Request? {
+  // In any mode, no key but remove, undo and redo loses a scrap or bends a group.
+  claim key is :char('X' | 'z' | 'Z') or keeps_offsets(old app.board.pieces, app.board.pieces)
+
   if key == :char('q') { return :quit }
   if replace(edit app.shows_help, false) { return none }
 
