@@ -1,4 +1,4 @@
-import ./fixtures { locked }
+import ./fixtures { board_of, locked }
 
 const pier = "tile: ~ blue water\nscrap: Pier\nversion: 1\nsource: \"Ann\"\n~=\n?♣\n"
 
@@ -52,4 +52,23 @@ test "a damaged archive is refused" {
   expect refusal_of(text.replace(`"~="`, `"~"`)) == "Pier: the row is 2 wide, but the first is 1"
   expect refusal_of(text.replace("blue", "teal")) == "teal isn't a color"
   expect refusal_of(text.replace(`"~"`, `"?"`)) == "the tile water isn't valid"
+}
+
+test "any scrap or tile that a file can give reads back" (label: Text, tiles: List<Char>) {
+  row = tiles.filter(tile => scrap.is_tile(tile)).map(tile => "{tile}").join("") + `"\?𝔸`
+  words =
+    label.chars.filter(char => scrap.is_printable("{char}")).map(char => "{char}").join("") + "."
+  archive = archive_of(
+    "tile: {row.char_list()[0]} red {words}\nscrap: {words}\nversion: {words}\nsource: {words}\n?{row}\n"
+  )
+
+  expect archive.board.pieces[0].scrap.lines() == ["?{row}"]
+  expect decode(archive.encode()) == archive
+}
+
+test "a scrap isn't added past the edge of the canvas" {
+  var archive = Archive { board: board_of([("1", "a", 0, 1_000_000_000)]) }
+  expect archive.add(transcript.parse(pier)) fails Refusal {
+    reason: "there's no room on the canvas",
+  }
 }

@@ -1,4 +1,5 @@
-import ./fixtures { board_of, locked, positions, scrap_of }
+import ./fixtures { Sketch, board_from, board_of, locked, positions, scrap_of, sound_board_from }
+import ./model
 
 test "new scraps are loose, and lie apart below the rest" {
   var board = board_of([("1", "ab cd", 5, 5)])
@@ -40,4 +41,28 @@ test "without the scrap that joined them, two parts come apart" {
   var board = locked([("1", "ab?", 0, 0), ("1", "bcd", 1, 0), ("1", "?de", 2, 0)])
   board.remove(1)
   expect board.groups() == [[0], [1]] and positions(board) == [(0, 0), (2, 0)]
+}
+
+test "after an unlock, the scraps that still hold together stay locked" (sketches: List<Sketch>) {
+  board = sound_board_from(sketches.first_items(8)
+    .map(sketch => Sketch { ..sketch, group: sketch.group / 3 }))
+  for index in 0..board.pieces.size {
+    var expected = copy board.pieces, unlocked = copy board, removed = copy board
+    expected[index].group = -1
+    unlocked.unlock(index)
+    expect model.grouping(unlocked.pieces) == model.grouping_by_evidence(expected)
+
+    expected.remove(index)
+    removed.remove(index)
+    expect model.grouping(removed.pieces) == model.grouping_by_evidence(expected)
+  }
+}
+
+test "saved pieces are taken exactly when their groups hold together" (sketches: List<Sketch>) {
+  pieces = board_from(sketches.first_items(5)).pieces
+  if model.grouping(pieces) == model.grouping_by_evidence(pieces) {
+    expect Board.of(pieces).pieces == pieces
+  } else {
+    expect Board.of(pieces) fails Scattered { .. }
+  }
 }

@@ -1,7 +1,8 @@
 // Short ways to make scraps, boards and readings in tests.
-import ./board { Board }
+import ./board { Board, Piece }
 import ./cell { Reading }
 import ./geometry { Point }
+import ./model
 import ./scrap { Scrap }
 
 // The rows are separated by spaces.
@@ -70,4 +71,11 @@ pub fn board_from(sketches: [Sketch]) -> Board {
   }
 
   board
+}
+
+// Makes the same scraps, but locks them only where a known cell agrees, as the program does.
+pub fn sound_board_from(sketches: [Sketch]) -> Board {
+  pieces = board_from(sketches).pieces
+  firsts = model.grouping_by_evidence(pieces)
+  Board.of(List.filled_by(pieces.size, index => Piece { ..pieces[index], group: firsts[index] }))
 }

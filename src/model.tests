@@ -3,11 +3,11 @@
 import ./board { Piece }
 
 // A known cell of a scrap, at its place on the canvas.
-pub data Sighting { x: Int, y: Int, version: Text, tile: Char, group: Int }
+pub data Sighting { x: Int, y: Int, version: Text, tile: Char, piece: Size, group: Int }
 
 pub fn sightings(pieces: [Piece]) -> List<Sighting> {
   var found = List<Sighting>()
-  for piece in pieces {
+  for index, piece in pieces {
     for row, cells in piece.scrap.rows {
       for column, cell in cells {
         found.push(Sighting {
@@ -15,6 +15,7 @@ pub fn sightings(pieces: [Piece]) -> List<Sighting> {
           y: piece.y + row,
           version: piece.scrap.version,
           tile: cell else continue,
+          piece: index,
           group: piece.group,
         })
       }
@@ -64,4 +65,26 @@ pub fn overlap_counts(all: [Sighting], ours: Int, theirs: Int, x: Int, y: Int) -
   }
 
   counts
+}
+
+// Names each piece's group by its first member, since the groups' own numbers mean nothing.
+pub fn grouping(pieces: [Piece]) -> List<Size> {
+  pieces.map(piece => pieces.find_where(other => other.group == piece.group) else panic("itself"))
+}
+
+// Returns the grouping that's left if only known cells that agree hold a group together.
+pub fn grouping_by_evidence(pieces: [Piece]) -> List<Size> {
+  var firsts: List<Size> = List.filled_by(pieces.size, index => index)
+  seen = sightings(pieces)
+  for a in seen {
+    for b in seen {
+      if (a.group, a.x, a.y, a.tile) != (b.group, b.x, b.y, b.tile) { continue }
+
+      (kept, merged) =
+        (min(firsts[a.piece], firsts[b.piece]), max(firsts[a.piece], firsts[b.piece]))
+      firsts = firsts.map(first => if first == merged { kept } else { first })
+    }
+  }
+
+  firsts
 }

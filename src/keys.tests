@@ -1,0 +1,146 @@
+// These tests press the keys with no screen, so they can afford long sessions on many boards.
+import ./archive
+import ./board { Board }
+import ./fixtures { Sketch, board_of, positions, sound_board_from }
+import ./legend { Legend }
+import ./model
+
+// Single keys, and the runs of keys that it takes to change a board from another mode.
+table Step       | keys: Str {
+  left           | "h"
+  right          | "l"
+  up             | "k"
+  down           | "j"
+  stride         | "L"
+  next           | "\t"
+  next_group     | "g"
+  enter          | "\r"
+  space          | " "
+  escape         | "\x1b"
+  suggest        | "f"
+  lock_best_fit  | "\x1bf\r"
+  lock_next_fit  | "\x1bfj\r"
+  place_last_fit | "\x1bfk "
+  unlock         | "u"
+  remove         | "X"
+  tidy           | "t"
+  inspect        | "i"
+  review         | "d"
+  version        | "v"
+  export         | "e"
+  undo           | "z"
+  redo           | "Z"
+}
+
+fn type_keys(edit app: App, typed: Str) {
+  for char in typed.chars {
+    key: Key = match char {
+      '\t' => :tab
+      '\r' => :enter
+      '\x1b' => :escape
+      else => :char(char)
+    }
+
+    _ = press(edit app, key, :plain)
+  }
+}
+
+fn expect_to_reopen(app: App) {
+  pieces = app.board.pieces
+  expect model.grouping(pieces) == model.grouping_by_evidence(pieces)
+
+  reopened = archive.decode(app.archive().encode()).board
+  expect reopened.pieces.map(piece => piece.scrap) == pieces.map(piece => piece.scrap)
+  expect positions(reopened) == positions(app.board)
+  expect model.grouping(reopened.pieces) == model.grouping(pieces)
+}
+
+// In a corner of the canvas, a slide, a fit or a tidy may be refused halfway.
+fn in_corner(take board: Board) -> Board {
+  for group in Set.of(board.pieces.map(piece => piece.group)) {
+    board.move_group(group, Point { x: 999_999_997, y: 999_999_997 })
+  }
+
+  board
+}
+
+fn app_from(sketches: [Sketch], is_in_corner: Bool) -> App {
+  board = sound_board_from(sketches.first_items(7))
+  App.new(if is_in_corner { in_corner(board) } else { board }, Legend.new())
+}
+
+test "whatever is typed, the archive opens again as it was" (
+  sketches: List<Sketch>,
+  is_in_corner: Bool,
+  steps: List<Step>,
+) {
+  var app = app_from(sketches, is_in_corner)
+  for step in steps.first_items(40) {
+    type_keys(edit app, step.keys)
+    expect_to_reopen(app)
+  }
+}
+
+test "undo and redo retrace every board" (
+  sketches: List<Sketch>,
+  is_in_corner: Bool,
+  steps: List<Step>,
+) {
+  var app = app_from(sketches, is_in_corner)
+  var boards: List<Board> = [app.board], at = 0
+  for char in steps.first_items(40).map(step => step.keys).join("").chars {
+    // The zoom ends a run of slides, so that each is undone by itself.
+    type_keys(edit app, "{char}o")
+    if char == 'z' {
+      at = max(at - 1, 0)
+    } else if char == 'Z' {
+      at = min(at + 1, boards.size - 1)
+    } else if app.board != boards[at] {
+      boards.truncate(at + 1)
+      boards.push(app.board)
+      at += 1
+    }
+
+    expect app.board == boards[at]
+  }
+
+  for earlier in reverse boards[..at] {
+    type_keys(edit app, "z")
+    expect app.board == earlier
+  }
+}
+
+test "a fit is placed as it was previewed, and moves only what's in its way" (
+  sketches: List<Sketch>,
+  choice: u8,
+) {
+  var app = app_from(sketches, is_in_corner: false)
+  type_keys(edit app, "f" + "j".repeat(choice % 9))
+  :suggesting(suggestions) = copy app.mode else return
+  before = copy app.board.pieces
+  type_keys(edit app, " ")
+  expect app.board == suggestions.preview
+
+  after = app.board.pieces
+  pair = [before[0].group, before[suggestions.fits[suggestions.chosen].contact.piece].group]
+  moved = app.board.everything().filter(index => after[index] != before[index])
+  fitted = moved.filter(index => pair.has(before[index].group))
+  expect Set.of(fitted.map(index => before[index].group)).size <= 1
+  if fitted.is_empty() { return }
+
+  for index, bystander in before {
+    if pair.has(bystander.group) { continue }
+
+    mates = before.filter(piece => piece.group == bystander.group)
+    was_in_way =
+      mates.any(mate => fitted.any(each => mate.area().shared_cells(after[each].area()) > 0))
+    expect moved.has(index) == was_in_way and not app.board.overlaps(index, fitted)
+  }
+}
+
+test "a tidy that runs off the canvas halfway changes nothing" {
+  layout: List<(Str, Str, Int, Int)> = List.filled(6, ("1", "a", 0, 999_999_996))
+  var app = App.new(board_of(layout), Legend.new())
+  type_keys(edit app, "t")
+  expect app.board == board_of(layout) and app.message.contains("past the edge")
+}
