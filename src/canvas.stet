@@ -1,7 +1,7 @@
 // Draws the scraps where they lie.
 import extra/tui { Color, Frame, Style }
 import ./app { App }
-import ./board { Board }
+import ./board { Board, Piece }
 import ./cell { Reading }
 import ./geometry { Point, Rect }
 import ./legend { Legend }
@@ -57,6 +57,16 @@ fn draw_names(edit frame: Frame, board: Board, selected: Size, visible: Rect, ce
 
 // A disagreement has a mark as well as a color, for terminals that show no colors.
 fn appearance(app: App, board: Board, readings: [Reading]) -> (Text, Style) {
+  // The color of agreement takes a known tile from the selected group and the same one from
+  // another, so a hidden cell never gets it.
+  claim (result.1.background == agreement_background)
+    == (is_seen_by_both(board.pieces, app.selected, readings)
+      and not cell.has_disagreement(readings))
+
+  claim (result.1.background == conflict_style.background) == cell.has_conflict(readings)
+  claim (result.1.background == change_style.background)
+    == (cell.has_disagreement(readings) and not cell.has_conflict(readings))
+
   // Only scraps of other versions cover this cell. A dot keeps their outline in view.
   if readings.is_empty() {
     return ("·".pad_end(if app.is_zoomed_out { 1 } else { 2 }), Style { dim: true })
@@ -80,7 +90,22 @@ fn appearance(app: App, board: Board, readings: [Reading]) -> (Text, Style) {
   (text, style)
 }
 
+// The cell is known both to a scrap of the selected group and to a scrap of another.
+spec fn is_seen_by_both(pieces: [Piece], selected: Size, readings: [Reading]) -> Bool {
+  readings.any(ours => ours.tile is not none and are_locked(pieces, ours.piece, selected))
+    and readings.any(
+      theirs => theirs.tile is not none and not are_locked(pieces, theirs.piece, selected)
+    )
+}
+
+spec fn are_locked(pieces: [Piece], a: Size, b: Size) -> Bool {
+  a < pieces.size and b < pieces.size and pieces[a].group == pieces[b].group
+}
+
 fn calm_style(app: App, board: Board, readings: [Reading], outcome: cell.Outcome) -> Style {
+  claim (result.background == agreement_background)
+    == is_seen_by_both(board.pieces, app.selected, readings)
+
   group = board.pieces[app.selected].group
   is_selected = readings.any(reading => reading.piece == app.selected)
   known = readings.filter(reading => reading.tile is not none)

@@ -25,6 +25,36 @@ pub fn sightings(pieces: [Piece]) -> List<Sighting> {
   found
 }
 
+// Returns what a map shows in a cell, given all that was seen there.
+pub fn shown(here: [Sighting]) -> Char {
+  var winners = Set<Char>()
+  for _, own in here.group_by(seen => copy seen.version) {
+    votes =
+      own.group_by(seen => seen.tile).map((tile, same) => (same.size, tile)).sorted().reversed()
+    if votes.size > 1 and votes[0].0 == votes[1].0 { return '!' }
+    winners.add(votes[0].1)
+  }
+
+  match winners.keys() {
+    [] => '?'
+    [tile] => tile
+    else => '≠'
+  }
+}
+
+pub type Discord = calm | conflict | change
+
+pub fn discord(here: [Sighting]) -> Discord {
+  tiles = Set.of(here.map(seen => seen.tile))
+  versions = Set.of(here.map(seen => seen.version))
+  pairs = Set.of(here.map(seen => (seen.version, seen.tile)))
+  if pairs.size > versions.size { :conflict } else if tiles.size > 1 { :change } else { :calm }
+}
+
+pub fn covers(piece: Piece, x: Int, y: Int) -> Bool {
+  piece.scrap.rows.get(y - piece.y) is some(row) and 0 <= x - piece.x < row.size
+}
+
 pub fn weight(all: [Sighting], tile: Char) -> Int {
   count = all.count(seen => seen.tile == tile)
   var root = 10
