@@ -27,6 +27,8 @@ pub type Scrap {
   // A cell is none where a menu or a player hid it.
   pub readonly rows: List<List<Tile?>>,
 }
+  // No row is short, and a hidden cell can't pass for a tile that other hidden cells agree with.
+  claim every row in @rows { row.size == @width and not row.has(some(unknown_mark)) }
 
 pub type Flaw =
   | no_name
@@ -62,6 +64,8 @@ pub fn is_printable(label: Str) -> Bool {
 }
 
 fn read_cells(line: Str, row: Size) -> List<Tile?> {
+  claim if succeeds { not result.has(some(unknown_mark)) }
+
   var cells = List<Tile?>()
   for char in line.chars {
     if char != unknown_mark and not is_tile(char) { fail Flaw.bad_tile(row, cells.size) }
