@@ -163,15 +163,15 @@ test "each region's maps and disagreements are the plain model's" (sketches: Lis
 }
 
 test "an outvoted scrap is on record in both files" {
-  board = locked([("1", "T", 0, 0), ("1", "#", 0, 0), ("1", "?", 0, 0), ("1", "T", 0, 0)])
+  board = locked([("1", "#", 0, 0), ("1", "T", 0, 0), ("1", "?", 0, 0), ("1", "T", 0, 0)])
   expect map_text(Archive { board }).ends_with(
-    "  1,1: conflict\n    1, majority: T in A at 1,1; # in B at 1,1; ? in C at 1,1; T in D at 1,1\n"
+    "  1,1: conflict\n    1, majority: # in A at 1,1; T in B at 1,1; ? in C at 1,1; T in D at 1,1\n"
   )
 
   [traced] = json.decode<TracedCell>(sources_text(board)).versions else panic("there's one version")
   expect traced.verdict == "majority" and traced.tile == 'T'
   expect traced.sources.map(source => "{source.scrap}{source.tile else '?'}")
-    == ["AT", "B#", "C?", "DT"]
+    == ["A#", "BT", "C?", "DT"]
 }
 
 test "the map names the tiles, and says where each scrap came from" {

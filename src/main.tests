@@ -63,6 +63,31 @@ test "the archive opens as it was left, and the same file adds nothing" with sce
   })
 }
 
+test "a tile's name is kept, even if it comes with no scraps" with scenarios {
+  with_machine(() => {
+    quit(open("world scraps.txt"))
+    write_file("tiles.txt", "tile: T green tree")
+    quit(open("world tiles.txt"))
+
+    // This session saves the archive again.
+    process = open("world")
+    press(process, "f ", "2 scraps")
+    quit(process)
+    expect_on_reopening("Rarest: T tree")
+  })
+}
+
+test "the work is saved when the terminal goes away" with scenarios {
+  with_machine(() => {
+    process = open("world scraps.txt")
+    process.type_text("f\r")
+    process.close_input()
+    if each(false, true) { process.close_output() }
+    expect process.wait_for_exit(10s) is not none
+    expect_on_reopening("2 scraps in 1 group")
+  })
+}
+
 test "the work is saved after Ctrl-C" with scenarios {
   with_machine(() => {
     process = open("world scraps.txt")

@@ -38,6 +38,11 @@ test "the best contact is one that agrees" {
   expect contact_of([("1", "abc", 0, 0), ("1", "?", 0, 0), ("1", "xc", 1, 0)])?.piece == 2
 }
 
+test "the best contact is the one with the rarer tile, and not the one with more grass" {
+  layout = [("1", "..A", 0, 0), ("1", "..", 0, 0), ("1", "A", 2, 0), ("1", "........", 0, 9)]
+  expect contact_of(layout)?.piece == 2
+}
+
 // Unlike a fit, this overlap may score 0 or less, so it often has conflicts.
 test "two groups are counted as the plain model counts them" (
   ours: List<Sketch>,

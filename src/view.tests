@@ -112,6 +112,12 @@ test "a fit is only a preview until it's accepted" {
   expect app.mode is :arranging and app.board == three_strips().board
 }
 
+test "the list of fits marks a single conflict or change" {
+  (version, mark) = each(("1", " 1! │"), ("2", " 1≠ │"))
+  var app = app_of([("1", "abcdeX", 0, 0), (version, "abcdeY", 0, 9)])
+  expect type_keys(edit app, "f").lines().any(line => line.contains(" B ") and line.ends_with(mark))
+}
+
 test "Enter locks a fit, and Space only places it" {
   var app = three_strips()
   _ = type_keys(edit app, "f ")
@@ -153,6 +159,12 @@ test "the cursor traces a cell, and selects the scraps under it" {
   expect type_keys(edit app, "\r\r").contains("Selected C.")
   expect type_keys(edit app, "j").contains("A gap")
   expect app.board == disputed().board
+}
+
+test "sources that only lie on each other aren't passed off as locked" {
+  var loose = app_of([("1", "a", 0, 0), ("1", "a", 0, 0)]), joined = disputed()
+  expect type_keys(edit loose, "i").contains("These aren't all locked.")
+  expect not type_keys(edit joined, "i").contains("These aren't all locked.")
 }
 
 test "a long list of sources scrolls" {
