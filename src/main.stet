@@ -98,6 +98,9 @@ fn open_archive(path: Path, files: [cli.File]) -> Archive {
 }
 
 fn run(options: Options) -> ui.Ending {
+  claim after run_on_screen returned _ { save_or_print called }
+  claim after run_on_screen failed _ { save_or_print called }
+
   path = options.folder.path()
   if options.files.is_empty() and not folder.has_archive(path) {
     fail Failure { message: "{options.folder} has no archive. To start one, name a file of scraps" }
