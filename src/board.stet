@@ -178,11 +178,10 @@ pub fn Board.unlock(edit self, index: Size) {
     group = @unused_group()
     spec earlier = @pieces
     for count, member in cluster {
+      // Only the members so far have the new group. Without this, the proof takes a long search.
       invariant @pieces.size == earlier.size and every i, piece in earlier {
         @pieces[i].group == if cluster[..count].has(i) { group } else { piece.group }
       }
-
-      invariant is_regrouping(earlier, @pieces)
 
       @pieces[member].group = group
     }
@@ -216,10 +215,6 @@ fn Board.clusters(self, members: [Size]) -> List<List<Size>> {
 
   var clusters = List<List<Size>>(), waiting = copy members
   while waiting.pop() is some(first) {
-    invariant every index: Size {
-      members.has(index) == (waiting.has(index) or any done in clusters { done.has(index) })
-    }
-
     var cluster: List<Size> = [first], next = 0
     while next < cluster.size {
       invariant every index: Size {
