@@ -40,6 +40,11 @@ pub type Flaw =
 
 // Makes a scrap from rows of text, with one character for each cell.
 pub fn Scrap.new(name: Str, version: Str, source: Str, lines: [Text]) -> Scrap {
+  claim if succeeds {
+    result.rows.size == lines.size
+      and every y, line in lines { is_reading_of(line.chars.remaining(), result.rows[y]) }
+  }
+
   if name.is_blank() { fail Flaw.no_name }
   if version.is_blank() { fail Flaw.no_version }
   if not [name, version, source].all(label => is_printable(label)) { fail Flaw.unprintable_label }
@@ -59,15 +64,28 @@ pub fn Scrap.new(name: Str, version: Str, source: Str, lines: [Text]) -> Scrap {
   Scrap { name, version, source, width, rows }
 }
 
+// Each `?` is a hidden cell, and each other character is its own tile.
+spec fn is_reading_of(chars: [Char], cells: [Tile?]) -> Bool {
+  cells.size == chars.size and every x, char in chars {
+    if char == '?' { cells[x] is none } else { cells[x] == some(char) }
+  }
+}
+
 pub fn is_printable(label: Str) -> Bool {
   not label.chars.any(char => char.is_unsafe_to_print() or char is '\t' | '\n' | '\r')
 }
 
 fn read_cells(line: Str, row: Size) -> List<Tile?> {
-  claim if succeeds { not result.has(some(unknown_mark)) }
+  claim if succeeds {
+    not result.has(some(unknown_mark)) and is_reading_of(line.chars.remaining(), result)
+  }
 
   var cells = List<Tile?>()
+  spec chars = line.chars.remaining()
   for char in line.chars {
+    invariant cells.size <= chars.size and _rest.chars.remaining() == chars[cells.size..]
+    invariant is_reading_of(chars[..cells.size], cells)
+
     if char != unknown_mark and not is_tile(char) { fail Flaw.bad_tile(row, cells.size) }
     cells.push(if char == unknown_mark { none } else { char })
   }
