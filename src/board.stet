@@ -178,10 +178,12 @@ pub fn Board.unlock(edit self, index: Size) {
     group = @unused_group()
     spec earlier = @pieces
     for count, member in cluster {
-      // Only the members so far have the new group. Without this, the proof takes a long search.
+      // Only the members so far have the new group.
       invariant @pieces.size == earlier.size and every i, piece in earlier {
         @pieces[i].group == if cluster[..count].has(i) { group } else { piece.group }
       }
+
+      invariant is_regrouping(earlier, @pieces)  // Nothing moves meanwhile.
 
       @pieces[member].group = group
     }
