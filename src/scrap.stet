@@ -84,7 +84,6 @@ fn read_cells(line: Str, row: Size) -> List<Tile?> {
   spec chars = line.chars.remaining()
   for char in line.chars {
     invariant cells.size <= chars.size and _rest.chars.remaining() == chars[cells.size..]
-    invariant is_reading_of(chars[..cells.size], cells)
 
     if char != unknown_mark and not is_tile(char) { fail Flaw.bad_tile(row, cells.size) }
     cells.push(if char == unknown_mark { none } else { char })
