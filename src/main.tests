@@ -167,6 +167,17 @@ test "e exports the map, or says why it can't" with scenarios {
   })
 }
 
+test "e doesn't overwrite a file of scraps that's called map.txt" with scenarios {
+  with_machine(() => {
+    quit(open("world scraps.txt"))
+    write_file("world/map.txt", scraps)
+    process = open("world world/map.txt")
+    press(process, "e", "map.txt isn't an earlier export")
+    quit(process)
+    expect read_file("world/map.txt") == scraps
+  })
+}
+
 test "a second window is kept out" with scenarios {
   with_machine(() => {
     process = open("world scraps.txt")
