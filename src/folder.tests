@@ -1,6 +1,6 @@
 import file_details
 import system { FakeDisk }
-import ./fixtures { locked }
+import ./fixtures { Sketch, board_from, locked }
 
 with Fs, Disk, FileInfo, FileControl = FakeDisk.new()
 
@@ -89,6 +89,33 @@ test "if either file is read-only, the older export stays whole" {
   file_details.chmod("world/{export_names[each(0, 1)]}", 0o444)
   expect not try_newer_export()
   expect on_disk() == export_of(older()) and io.list_names("world") == export_names
+}
+
+test "an export never replaces a file that someone else wrote" (first: u8, rest: List<u8>) {
+  start_with_older_export()
+  name = export_names[each(0, 1)]
+  theirs = [first] + rest
+  io.save("world/{name}", theirs)
+  before = copy Fs.files
+  expect not try_newer_export()
+  expect Fs.files == before
+}
+
+// The file behind the link would go stale, while the export said that it had worked.
+test "an export never replaces a link, even one to an earlier export" {
+  start_with_older_export()
+  link = each(map_path("world"), sources_path("world"))
+  io.rename(link, "world/published")
+  file_details.make_symlink("published", link)
+  expect not try_newer_export()
+  expect file_details.metadata(link, follow: false)?.kind == :link
+  expect on_disk() == export_of(older())
+}
+
+test "any earlier export is replaced" (sketches: List<Sketch>) {
+  io.make_folders("world")
+  export_map("world", Archive { board: board_from(sketches.first_items(3)) })
+  expect try_newer_export() and on_disk() == export_of(newer())
 }
 
 test "whenever the power fails during a save, the older archive or the newer one opens" {
