@@ -38,6 +38,8 @@
   doesn't quit until a save has worked, even if the change is undone, and after Ctrl-C the archive
   is printed. Undo reaches back to the start of the run.
 - Only one window can have an archive open. A damaged archive is refused, and left as it is.
-- An export replaces the previous one. If either file can't be written, both stay as they were. If
-  it's cut off while it swaps them in, map.txt may be missing, but is never beside other sources.
+- An export replaces the previous one, even if that's been edited below its start. It's refused if
+  map.txt or sources.jsonl is a link, or any other file that isn't empty.
+- If either file of an export can't be written, both stay as they were. If it's cut off while it
+  swaps them in, map.txt may be missing, but is never beside other sources.
 - The canvas reaches a billion cells in each direction.

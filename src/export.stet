@@ -8,8 +8,12 @@ import ./geometry { Point, Rect }
 import ./provenance { Dispute, Source, Testimony }
 import ./scrap { Tile }
 
+// How each file starts, which tells an earlier export from someone's own file of that name.
+pub const map_start = "LOST GAME MAP"
+pub const sources_start = `{"region":1,`
+
 const introduction = """
-  LOST GAME MAP
+  {map_start}
 
   Each region is a group of locked scraps. Where the regions lie from each other isn't known.
   Positions are a column and a row, counted from 1. sources.jsonl traces every cell.

@@ -1,5 +1,6 @@
 // The files of an archive's folder, and the files that scraps come from.
 import cli
+import file_details
 import io
 import system
 import ./archive { Archive }
@@ -48,10 +49,30 @@ pub fn save(folder: Path, contents: Archive) {
 }
 
 pub fn export_map(folder: Path, contents: Archive) {
+  check_replaceable(map_path(folder), "map.txt", export.map_start)
+  check_replaceable(sources_path(folder), "sources.jsonl", export.sources_start)
   replace_export(folder, export.map_text(contents), export.sources_text(contents.board)) catch e {
     remove_drafts(folder) catch _ {}  // The next export removes them if this can't.
     fail Failure { message: "can't export: {e}" }
   }
+}
+
+fn check_replaceable(path: Path, name: LogLine, start: Str) {
+  may_replace = is_replaceable(path, start) catch e {
+    fail Failure { message: "can't export: {e}" }
+  }
+
+  if not may_replace {
+    fail Failure { message: "can't export: {name} isn't an earlier export, so move it away first" }
+  }
+}
+
+// A file may be replaced if it's missing or empty, or starts as an export does. A link may not,
+// since the file behind it would go stale.
+fn is_replaceable(path: Path, start: Str) -> Bool {
+  found = file_details.metadata(path, follow: false) else return true
+  if found.kind is not :file { return false }
+  found.size == 0 or io.open(path).read_exact(0, start.size) == start.bytes
 }
 
 // Two files can't be replaced in one step. So both are written in full first, and then the old map
