@@ -116,6 +116,15 @@ test "work from a second ago survives a power cut" with scenarios {
   })
 }
 
+test "a slide is saved at once if a search, an export or Ctrl-Z follows it" with scenarios {
+  with_machine(() => {
+    process = open("world scraps.txt")
+    process.type_text("L" + each("f", "e", "\x1a"))
+    scenarios.wait(save_interval / 5)
+    expect read_file("world/archive.json")?.contains(`"x": 5`) == true
+  })
+}
+
 test "with a full disk, q waits until the work can be saved" with scenarios {
   with_machine(() => {
     process = open("world scraps.txt")
