@@ -10,6 +10,7 @@ import extra/term_ui as ui
 import ./app { App }
 import ./archive { Archive }
 import ./board { Board }
+import ./fit
 import ./folder { Failure }
 import ./view
 
@@ -56,6 +57,10 @@ fn Session.export(edit self, path: Path) {
 }
 
 fn Session.show(edit self, path: Path) {
+  // These can take longer than `time_to_stop`, and no timer fires meanwhile.
+  claim before fit.suggest(_, _, _) { Session.try_to_save called }
+  claim before folder.export_map(_, _) { Session.try_to_save called }
+
   match view.show(edit @app) {
     :quit => {
       @try_to_save(path)
