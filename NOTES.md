@@ -34,9 +34,9 @@
 - Scraps are known by name. One that's given again is skipped, and a different one with that name is
   refused, so to correct a scrap, remove it and add it again. A tile can't be given a second name.
 - If any file is refused, nothing is added.
-- Changes are saved about half a second after they're made, and at the end. If saving fails, `q`
-  doesn't quit until a save has worked, even if the change is undone, and after Ctrl-C the archive
-  is printed. Undo reaches back to the start of the run.
+- Changes are saved about half a second after they're made, before a search, an export or Ctrl-Z,
+  and at the end. If saving fails, `q` doesn't quit until a save has worked, even if the change is
+  undone, and after Ctrl-C the archive is printed. Undo reaches back to the start of the run.
 - Only one window can have an archive open. A damaged archive is refused, and left as it is.
 - An export replaces the previous one, even if that's been edited below its start. It's refused if
   map.txt or sources.jsonl is a link, or any other file that isn't empty.

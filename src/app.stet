@@ -1,6 +1,6 @@
 // The state of the interface, and what the archivist can do to it. There are no ports here.
 import ./archive { Archive }
-import ./board { Board, Piece }
+import ./board { Board, OffCanvas, Piece }
 import ./fit { Fit }
 import ./geometry { Point }
 import ./history { History, Snapshot }
@@ -11,6 +11,8 @@ import ./rarity { Rarity }
 
 // How far the point of interest may stray from the middle of the screen before the canvas scrolls.
 const slack = Point { x: 4, y: 4 }
+
+pub const off_canvas_message = "That would go past the edge of the canvas."
 
 pub type Mode = arranging | suggesting(Suggestions) | inspecting(cursor: Point) | reviewing(Review)
 
@@ -143,9 +145,14 @@ fn App.lock_to(edit self, contact: Contact) {
 }
 
 pub fn App.suggest(edit self) {
+  claim @board == old @board
+
   fits = fit.suggest(@board, @piece().group, @rarity)
   if fits.is_empty() { return @say("Nothing fits it yet.") }
-  @preview(fits, 0)
+
+  previous_focus = @focus()
+  @preview(fits, 0) catch OffCanvas {} { return @say(off_canvas_message) }
+  @follow(previous_focus)
 }
 
 pub fn App.preview(edit self, take fits: List<Fit>, chosen: Size) {

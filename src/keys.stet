@@ -1,14 +1,14 @@
 // What each key does.
 import extra/tui { Key, Mods }
-import ./app { App, Review, Suggestions }
+import ./app { App, Review, Suggestions, off_canvas_message }
 import ./board { OffCanvas, keeps_offsets }
 import ./geometry { Point }
 
 // How many cells a direction moves with Shift.
 const stride = 5
 
-// What a key asks of the world outside the app.
-pub type Request = quit | export
+// What a key asks for that ends the program or holds it up, so the work has to be saved first.
+pub type Request = quit | export | search | suspend
 
 pub fn press(edit app: App, key: Key, mods: Mods) -> Request? {
   // In any mode, no key but remove, undo and redo loses a scrap or bends a group.
@@ -27,6 +27,7 @@ pub fn press(edit app: App, key: Key, mods: Mods) -> Request? {
     :char('z') => app.undo()
     :char('Z') => app.redo()
     _ if app.board.pieces.is_empty() => {}
+    :char('f') if app.mode is :arranging => return :search
     :char('v') => app.show_next_version()
     else => press_undoably(edit app, key, mods, was_sliding)
   }
@@ -40,7 +41,7 @@ fn press_undoably(edit app: App, key: Key, mods: Mods, was_sliding: Bool) {
   before = app.snapshot()
   press_in_mode(edit app, key, mods) catch OffCanvas {} {
     app.restore(before)
-    return app.say("That would go past the edge of the canvas.")
+    return app.say(off_canvas_message)
   }
 
   if app.board != before.board and not (was_sliding and app.is_sliding) {
@@ -68,7 +69,6 @@ fn arrange(edit app: App, key: Key, mods: Mods) {
   match key {
     :tab => app.select_next(if mods.has_shift { -1 } else { 1 })
     :char('g') => app.select_next_group()
-    :char('f') => app.suggest()
     :char('t') => app.tidy()
     :char('i') => app.inspect()
     :char('d') => app.review()

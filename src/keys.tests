@@ -41,7 +41,7 @@ fn type_keys(edit app: App, typed: Str) {
       else => :char(char)
     }
 
-    _ = press(edit app, key, :plain)
+    if press(edit app, key, :plain) is :search { app.suggest() }
   }
 }
 

@@ -61,13 +61,14 @@ fn Session.show(edit self, path: Path) {
   claim before fit.suggest(_, _, _) { Session.try_to_save called }
   claim before folder.export_map(_, _) { Session.try_to_save called }
 
-  match view.show(edit @app) {
-    :quit => {
-      @try_to_save(path)
-      if not @has_changes() { ui.quit() }
+  if view.show(edit @app) is some(request) {
+    @try_to_save(path)
+    match request {
+      :quit => if not @has_changes() { ui.quit() }
+      :export => @export(path)
+      :search => @app.suggest()
+      :suspend => {}  // The library does that.
     }
-    :export => @export(path)
-    none => {}
   }
 
   if @has_changes() and ui.every("save", save_interval) { @try_to_save(path) }

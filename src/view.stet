@@ -14,6 +14,8 @@ pub fn show(edit app: App) -> keys.Request? {
   ui.intercept_keys(event => {
     :key(key, mods) = event else return false
 
+    if key == :char('z') and mods == :ctrl { request = :suspend }
+
     // The library looks after Ctrl-C, Ctrl-L and Ctrl-Z, and scrolls a long list of sources.
     if mods.has_ctrl or mods.has_alt or key is :page_up | :page_down { return false }
     request = keys.press(edit app, key, mods)

@@ -1,4 +1,5 @@
 // A Session runs the view with no terminal.
+import extra/tui { Frame }
 import ./archive
 import ./fixtures { board_of, locked, positions }
 import ./legend { Legend }
@@ -11,11 +12,17 @@ const shift_tab = "\x1b[Z"
 
 fn app_of(layout: [(Str, Str, Int, Int)]) -> App { App.new(board_of(layout), Legend.new()) }
 
+fn render(edit session: ui.Session, edit app: App) -> Frame {
+  session.render((edit provider) => with ui.View = edit provider {
+    if show(edit app) is :search { app.suggest() }
+  })
+}
+
 // Types the keys, and returns the text on the screen.
 fn type_keys(edit app: App, typed: Str) -> Text {
   var session = ui.Session.new((80, 24))
   session.send_keys(typed, uses_alt: false)
-  session.render((edit provider) => with ui.View = edit provider { _ = show(edit app) }).text()
+  render(edit session, edit app).text()
 }
 
 test "arrows and letters slide the selected scrap" {
@@ -241,7 +248,7 @@ test "every mode can be drawn on a tiny terminal" {
   size = each((1, 1), (20, 5), (35, 3))
   var app = disputed(), session = ui.Session.new(size)
   session.send_keys(each("", "uf", "i", "d", "?", "o"))
-  frame = session.render((edit provider) => with ui.View = edit provider { _ = show(edit app) })
+  frame = render(edit session, edit app)
   expect (frame.columns, frame.rows) == size
 }
 
