@@ -1,4 +1,5 @@
-import ./fixtures { Sketch, board_from, board_of, positions }
+import tasks
+import ./fixtures { Sketch, board_from, board_of, positions, scrap_of }
 import ./model
 
 fn fits_for_first(board: Board) -> List<Fit> {
@@ -95,4 +96,20 @@ test "the fits and their counts are the plain model's" (first: Sketch, rest: Lis
     expect other != group and not offered.has((other, fit.shift))
     offered.add((other, fit.shift))
   }
+}
+
+// Each cell of the group is seen in two versions, so hardly any two are of one kind.
+test "a group that spans many versions doesn't take memory by the square of its cells" {
+  row = "abcdefghijklmnopqrstuvwxyzABCDEFGHIJKLMNOPQRSTUVWXYZ0123456789"
+  var board = Board.new()
+  for index in 0..60 {
+    board.add([scrap_of("{index}", "{index}", row)])
+    piece = board.pieces[index]
+    board.move_group(piece.group, Point { x: -piece.x, y: index / 2 - piece.y })
+    board.lock(board.pieces[0].group, piece.group)
+  }
+
+  board.add([scrap_of("Loose", "0", "abc")])
+  fits = tasks.isolated(limits: tasks.Limits { memory: 8 << 20 }, () => fits_for_first(board))
+  expect fits[0].contact.tally.agreements == 3
 }
