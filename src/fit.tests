@@ -98,18 +98,25 @@ test "the fits and their counts are the plain model's" (first: Sketch, rest: Lis
   }
 }
 
-// Each cell of the group is seen in two versions, so hardly any two are of one kind.
-test "a group that spans many versions doesn't take memory by the square of its cells" {
+// Makes one group of 30 rows, each seen by `depth` scraps, and then a loose scrap.
+fn deep_board(versions: Int, depth: Int) -> Board {
   row = "abcdefghijklmnopqrstuvwxyzABCDEFGHIJKLMNOPQRSTUVWXYZ0123456789"
   var board = Board.new()
-  for index in 0..60 {
-    board.add([scrap_of("{index}", "{index}", row)])
+  for index in 0..30 * depth {
+    board.add([scrap_of("{index}", "{index % versions}", row)])
     piece = board.pieces[index]
-    board.move_group(piece.group, Point { x: -piece.x, y: index / 2 - piece.y })
+    board.move_group(piece.group, Point { x: -piece.x, y: index / depth - piece.y })
     board.lock(board.pieces[0].group, piece.group)
   }
 
   board.add([scrap_of("Loose", "0", "abc")])
-  fits = tasks.isolated(limits: tasks.Limits { memory: 8 << 20 }, () => fits_for_first(board))
+  board
+}
+
+test "however many versions there are, fitting a scrap and a group takes 4 KB for a cell at most" {
+  board = deep_board(versions: each(1, 7, 60), depth: each(1, 2, 3))
+  group = board.pieces[each(0, board.pieces.size - 1)].group
+  limits = tasks.Limits { memory: 30 * 62 * 4096 }
+  fits = tasks.isolated(limits: limits, () => suggest(board, group, Rarity.new(board)))
   expect fits[0].contact.tally.agreements == 3
 }
