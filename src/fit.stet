@@ -15,13 +15,12 @@ pub data Fit { shift: Point, contact: Contact }
 pub fn suggest(board: Board, group: Int, rarity: Rarity) -> List<Fit> {
   ours = board.members(group)
   others = board.groups().filter(members => board.pieces[members[0]].group != group)
-  var kinds = Kinds {}
-  our_sheet = Sheet.new(board, ours, edit kinds)
-  our_kind_count = kinds.readings.size
+  var our_kinds = Kinds {}, their_kinds = Kinds {}
+  our_sheet = Sheet.new(board, ours, edit our_kinds)
   var sheets = List<Sheet>()
-  for members in others { sheets.push(Sheet.new(board, members, edit kinds)) }
+  for members in others { sheets.push(Sheet.new(board, members, edit their_kinds)) }
 
-  scores = kinds.readings[..our_kind_count].map(our_kind => kinds.scores_against(our_kind, rarity))
+  scores = cores.map(our_kinds.readings, kind => their_kinds.scores_against(kind, rarity))
   found = cores.map(List.filled_by(sheets.size, other => other), other => {
     var best = List<Candidate>()
     score_every_shift(our_sheet, sheets[other], scores, (shift, score) => {
@@ -98,8 +97,9 @@ fn describe(board: Board, ours: [Size], theirs: [Size], shift: Point, rarity: Ra
   }
 }
 
-// Cells with the same tiles in the same versions are of one kind. There are few kinds, so the
-// score for each pair is worked out once, and the search only looks scores up.
+// Cells with the same tiles in the same versions are of one kind. The score for each pair of kinds
+// is worked out once, and the search only looks scores up. A large group can have thousands of
+// kinds, so each side numbers its own, and only pairs that can meet are scored.
 data Kinds { numbers: Map<List<(Text, Char)>, Size> = Map(), readings: List<List<Reading>> = [] }
 
 // Returns none for a cell that no scrap knows.
