@@ -9,6 +9,7 @@ import ./geometry { Point }
 const right = "\x1b[C"
 const shift_down = "\x1b[1;2B"
 const shift_tab = "\x1b[Z"
+const page_down = "\x1b[6~"
 
 fn app_of(layout: [(Str, Str, Int, Int)]) -> App { App.new(board_of(layout), Legend.new()) }
 
@@ -177,7 +178,22 @@ test "sources that only lie on each other aren't passed off as locked" {
 test "a long list of sources scrolls" {
   var app = App.new(board_of(List.filled(26, ("1", "a", 0, 0))), Legend.new())
   expect not type_keys(edit app, "i").contains("a Z ")
-  expect type_keys(edit app, "\x1b[6~").contains("a Z ")
+  expect type_keys(edit app, page_down).contains("a Z ")
+}
+
+// 26 scraps cover each of two cells, and the first scrap is outvoted in both.
+fn crowded() -> App {
+  App.new(locked([("1", "aXY", 0, 0)] + List.filled(25, ("1", "abc", 0, 0))), Legend.new())
+}
+
+test "the sources of a disagreement scroll" {
+  var app = crowded()
+  expect type_keys(edit app, "d" + page_down.repeat(3)).contains("b Z ")
+}
+
+test "the next cell's sources start at the top" {
+  var app = crowded()
+  expect type_keys(edit app, "i{page_down}l").contains("Y A ")
 }
 
 test "the record of disagreements can be walked" {
