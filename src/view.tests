@@ -196,6 +196,24 @@ test "the next cell's sources start at the top" {
   expect type_keys(edit app, "i{page_down}l").contains("Y A ")
 }
 
+test "wherever the cursor goes, the sources start at the top and page to the end" (
+  choices: List<u8>,
+) {
+  var app = crowded(), session = ui.Session.new((80, 24))
+  for choice in choices.first_items(8) {
+    before = app.cursor()
+    key = "idhljk\r\x1b".char_list()[choice % 8]
+    session.send_keys("{key}", uses_alt: false)
+    screen = render(edit session, edit app).text()
+    cursor = app.cursor() else continue
+    if app.board.readings_at(cursor).is_empty() { continue }
+
+    if cursor != before { expect screen.contains("││1: ") }
+    session.send_keys(page_down.repeat(3))
+    expect render(edit session, edit app).text().contains(" Z     ")
+  }
+}
+
 test "the record of disagreements can be walked" {
   var app = disputed()
   screen = type_keys(edit app, "d")
