@@ -87,7 +87,8 @@ fn fit_list(app: App, suggestions: Suggestions) {
 fn dispute_list(review: Review) {
   disputes = review.disputes.value
   ui.panel("Disagreement {review.chosen + 1} of {disputes.size}", height: :percent(45), () => {
-    _ = ui.list("disputes", disputes.size, review.chosen, index => {
+    // Page Up and Page Down go to whatever has the focus, which has to be the sources.
+    _ = ui.list("disputes", disputes.size, review.chosen, takes_focus: false, index => {
       dispute = disputes[index]
       mark = if cell.has_conflict(dispute.readings) { scrap.tie_mark } else { scrap.change_mark }
       place = "#{dispute.group_number} {dispute.place.x},{dispute.place.y}"
@@ -98,7 +99,9 @@ fn dispute_list(review: Review) {
 
 fn show_sources(app: App, point: Point, readings: [Reading]) {
   groups = Set.of(readings.map(reading => app.board.pieces[reading.piece].group))
-  ui.panel("Sources", height: :fill, () => ui.scroll("sources", takes_focus: false, () => {
+
+  // Each cell's list has a name of its own, so that it starts at the top.
+  ui.panel("Sources", height: :fill, () => ui.scroll("sources {point.x},{point.y}", () => {
     if readings.is_empty() { ui.text("A gap: no scrap covers this cell.", style: muted) }
     if groups.size > 1 { ui.text("These aren't all locked.", style: muted) }
     for testimony in provenance.testimonies(app.board, point, readings) {

@@ -225,6 +225,13 @@ test "the record of disagreements can be walked" {
   expect type_keys(edit calm, "d").contains("No locked scraps disagree.")
 }
 
+test "the chosen disagreement is highlighted" {
+  var app = disputed(), session = ui.Session.new((80, 24))
+  session.send_keys("dj")
+  highlighted = ui.highlighted_text(render(edit session, edit app))
+  expect highlighted.contains("#1 3,1") and not highlighted.contains("#1 2,1")
+}
+
 test "a run of slides is undone in one step, and can be redone" {
   var app = three_strips()
   _ = type_keys(edit app, "lll\tjjz")
