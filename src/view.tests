@@ -159,6 +159,11 @@ test "another version's cells aren't passed off as hidden ones" {
   expect type_keys(edit app, "v").contains("a ? · · ")
 }
 
+test "another version's cells aren't passed off as a tile that's written as a dot" {
+  var app = app_of([("1", "a·", 0, 0), ("2", "bcd", 1, 0)])
+  expect type_keys(edit app, "v").contains("a ·     ")
+}
+
 test "the cursor traces a cell, and selects the scraps under it" {
   var app = disputed()
   screen = type_keys(edit app, "i")
