@@ -58,7 +58,15 @@ test "each cell has the plain model's tile, mark and color" (
     for y in 0..6 {
       for x in 0..6 {
         covering = pieces.filter(piece => model.covers(piece, x, y))
-        if covering.is_empty() { continue }
+        if covering.is_empty() {
+          // Where there's no scrap at all, there may be a name.
+          if app.board.pieces.any(piece => model.covers(piece, x, y)) {
+            drawn = [wide[y].get(2 * x), wide[y].get(2 * x + 1), narrow[y].get(x)]
+            expect drawn.all(glyph => not scrap.is_tile(glyph?.char else ' '))
+          }
+
+          continue
+        }
 
         here = seen.filter(each => each.x == x and each.y == y)
         tile = model.shown(here)
