@@ -67,9 +67,10 @@ fn appearance(app: App, board: Board, readings: [Reading]) -> (Text, Style) {
   claim (result.1.background == change_style.background)
     == (cell.has_disagreement(readings) and not cell.has_conflict(readings))
 
-  // Only scraps of other versions cover this cell. A dot keeps their outline in view.
+  // Only scraps of other versions cover this cell. A background keeps their outline in view, where
+  // a character could be taken for a tile.
   if readings.is_empty() {
-    return ("·".pad_end(if app.is_zoomed_out { 1 } else { 2 }), Style { dim: true })
+    return (if app.is_zoomed_out { " " } else { "  " }, Style { background: other_background })
   }
 
   outcome = cell.combined(readings)

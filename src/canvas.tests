@@ -63,6 +63,7 @@ test "each cell has the plain model's tile, mark and color" (
           if app.board.pieces.any(piece => model.covers(piece, x, y)) {
             drawn = [wide[y].get(2 * x), wide[y].get(2 * x + 1), narrow[y].get(x)]
             expect drawn.all(glyph => not scrap.is_tile(glyph?.char else ' '))
+            expect drawn.all(glyph => glyph?.style.background == other_background)
           }
 
           continue

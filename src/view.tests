@@ -156,7 +156,7 @@ test "the canvas can show one version at a time" {
 
 test "another version's cells aren't passed off as hidden ones" {
   var app = app_of([("1", "a?", 0, 0), ("2", "bcd", 1, 0)])
-  expect type_keys(edit app, "v").contains("a ? · · ")
+  expect type_keys(edit app, "v").contains("a ?     ")
 }
 
 test "another version's cells aren't passed off as a tile that's written as a dot" {
