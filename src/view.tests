@@ -290,6 +290,12 @@ test "the help fits a small terminal, and the key that closes it does nothing el
   expect type_keys(edit app, "X").contains("3 scraps") and app.board == three_strips().board
 }
 
+test "q closes the help, and doesn't quit" {
+  var app = three_strips()
+  expect keys.press(edit app, :char('?'), :plain) is none
+  expect keys.press(edit app, :char('q'), :plain) is none and not app.shows_help
+}
+
 test "every mode can be drawn on a tiny terminal" {
   size = each((1, 1), (20, 5), (35, 3))
   var app = disputed(), session = ui.Session.new(size)
