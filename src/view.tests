@@ -296,6 +296,19 @@ test "q closes the help, and doesn't quit" {
   expect keys.press(edit app, :char('q'), :plain) is none and not app.shows_help
 }
 
+test "any key closes the help, and does nothing else" {
+  var app = three_strips(), session = ui.Session.new((80, 24))
+  before = copy app
+  letters = List.filled_by(95, index => "{Char(u8(32 + index))}")
+  key = each(letters + ["\r", "\t", "\x1b", right, shift_tab, page_down])
+  session.send_keys("?{key}", uses_alt: false)
+  _ = session.render((edit provider) => with ui.View = edit provider {
+    expect show(edit app) is none
+  })
+
+  expect app == before
+}
+
 test "every mode can be drawn on a tiny terminal" {
   size = each((1, 1), (20, 5), (35, 3))
   var app = disputed(), session = ui.Session.new(size)
