@@ -14,8 +14,8 @@ pub fn press(edit app: App, key: Key, mods: Mods) -> Request? {
   // In any mode, no key but remove, undo and redo loses a scrap or bends a group.
   claim key is :char('X' | 'z' | 'Z') or keeps_offsets(old app.board.pieces, app.board.pieces)
 
-  if key == :char('q') { return :quit }
   if replace(edit app.shows_help, false) { return none }
+  if key == :char('q') { return :quit }
 
   app.message.clear()
   previous_focus = app.focus()

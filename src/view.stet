@@ -17,7 +17,8 @@ pub fn show(edit app: App) -> keys.Request? {
     if key == :char('z') and mods == :ctrl { request = :suspend }
 
     // The library looks after Ctrl-C, Ctrl-L and Ctrl-Z, and scrolls a long list of sources.
-    if mods.has_ctrl or mods.has_alt or key is :page_up | :page_down { return false }
+    scrolls = key is :page_up | :page_down and not app.shows_help
+    if mods.has_ctrl or mods.has_alt or scrolls { return false }
     request = keys.press(edit app, key, mods)
     true
   })

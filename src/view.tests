@@ -290,12 +290,6 @@ test "the help fits a small terminal, and the key that closes it does nothing el
   expect type_keys(edit app, "X").contains("3 scraps") and app.board == three_strips().board
 }
 
-test "q closes the help, and doesn't quit" {
-  var app = three_strips()
-  expect keys.press(edit app, :char('?'), :plain) is none
-  expect keys.press(edit app, :char('q'), :plain) is none and not app.shows_help
-}
-
 test "any key closes the help, and does nothing else" {
   var app = three_strips(), session = ui.Session.new((80, 24))
   before = copy app
