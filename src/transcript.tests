@@ -32,6 +32,18 @@ test "a file from Windows reads the same" {
   expect parse("\u{feff}scrap: Pier\r\nversion: 1.0\r\n.. \r\n").scraps[0].lines() == [".."]
 }
 
+test "a space from a web page doesn't make another name, version or tile" {
+  plain = "tile: T green tree\nscrap: Pier\nversion: 1.0\nsource: Ann\n.T\n"
+  space = each("\u{a0}", "\u{2009}", "\u{3000}")
+  padded = plain
+    .replace("\n", "{space}\n")
+    .replace("p: ", "p:{space}")
+    .replace("n: ", "n: {space}")
+    .replace("ce: ", "ce:{space}")
+  expect parse("scrap: Pier\nversion:{space}1.0\n.").scraps[0].version == "1.0"
+  expect parse(padded) == parse(plain)
+}
+
 test "a mistake in a scrap is reported with its line" {
   expect mistake_in("...") == "1: expected `scrap: NAME`"
   expect mistake_in("scrap:\nversion: 1\n.") == "1: the scrap has no name"
