@@ -22,7 +22,8 @@
 - A cell that only one version saw shows that version's tile on the combined map, and never on
   another version's map. A tie in any version is a tie on the combined map.
 - In the view of one version, a cell that only other versions cover is shaded, and left blank.
-- Versions are compared as text, so `1.0` and `v1.0` are different versions.
+- Versions are compared as text, so `1.0` and `v1.0` are different versions. Spaces of any kind
+  around a name, a version or a source in a file are dropped.
 - A fit's score adds the weight of each tile that agrees, in any versions, and takes off 40 for a
   conflict and 20 for a difference between versions. A tile that fills 70% of the known cells weighs
   2, and one that fills 0.1% weighs 307. The nine best scores above 0 are suggested.

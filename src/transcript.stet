@@ -8,6 +8,7 @@
 //     source: Ann's screenshot of the fishing contest
 //     ~~=~
 //     ~?=.
+import unicode
 import ./legend
 import ./scrap { Scrap }
 
@@ -27,7 +28,7 @@ data Draft {
 pub fn parse(text: Str) -> Transcript {
   var transcript = Transcript {}, draft: Draft? = none
   for index, untrimmed in text.trim_prefix("\u{feff}").lines() {
-    line = untrimmed.trim_end()
+    (line, _) = unicode.split_suffix_where(untrimmed, char => char.is_space())
     line_number = index + 1
     if line.is_empty() or line.starts_with("note:") { continue }
 
@@ -35,7 +36,7 @@ pub fn parse(text: Str) -> Transcript {
       transcript.tiles.push(parse_tile(rest, line_number))
     } else if line.strip_prefix("scrap:") is some(name) {
       if draft is some(previous) { transcript.scraps.push(previous.finish()) }
-      draft = Draft { line_number, name: name.trim() }
+      draft = Draft { line_number, name: unicode.trim(name) }
     } else {
       edit current = draft else fail Mistake { line_number, message: "expected `scrap: NAME`" }
       current.add_line(line, line_number)
@@ -71,13 +72,13 @@ fn Draft.add_line(edit self, line: Str, line_number: Int) {
       fail Mistake { line_number, message: "the scrap has two versions" }
     }
 
-    @version = version.trim()
+    @version = unicode.trim(version)
   } else if line.strip_prefix("source:") is some(source) {
     if @source is not none {
       fail Mistake { line_number, message: "the scrap has two sources" }
     }
 
-    @source = source.trim()
+    @source = unicode.trim(source)
   } else {
     // Otherwise a forgotten `scrap:` line would glue two screenshots together.
     if @rows.last() is some((previous, _)) and previous != line_number - 1 {
