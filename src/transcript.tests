@@ -61,6 +61,10 @@ test "a mark, a space or a character that isn't one column wide is no tile" {
   expect mistake_in("{header}.{char}.").starts_with("3: column 2 isn't a tile")
 }
 
+test "a Braille blank is no tile" {
+  expect mistake_in("{header}.\u{2800}.").starts_with("3: column 2 isn't a tile")
+}
+
 test "a mistake in the legend is reported with its line" {
   expect mistake_in("tile: T tree") == "1: expected `tile: CHARACTER COLOR NAME`"
   expect mistake_in("tile: ? gray fog") == "1: ? can't stand for a tile"
