@@ -61,7 +61,14 @@ test "a mark, a space or a character that isn't one column wide is no tile" {
   expect mistake_in("{header}.{char}.").starts_with("3: column 2 isn't a tile")
 }
 
-test "a Braille blank is no tile" {
+test "no character that draws nothing is a tile" {
+  for code in 0..=0x10ffff {
+    char = Char.of(u32(code)) else continue
+    if char.is_space() or unicode.is_default_ignorable(char) or char == '\u{2800}' {
+      expect mistake_in("{header}.{char}.") != "none" or char == '\n'
+    }
+  }
+
   expect mistake_in("{header}.\u{2800}.").starts_with("3: column 2 isn't a tile")
 }
 
