@@ -55,7 +55,8 @@ test "a damaged archive is refused" {
 }
 
 test "any scrap or tile that a file can give reads back" (label: Text, tiles: List<Char>) {
-  row = tiles.filter(tile => scrap.is_tile(tile)).map(tile => "{tile}").join("") + `"\?𝔸`
+  allowed = tiles.filter(tile => scrap.is_tile(tile) and not transcript.is_invisible(tile))
+  row = allowed.map(tile => "{tile}").join("") + `"\?𝔸`
   words =
     label.chars.filter(char => scrap.is_printable("{char}")).map(char => "{char}").join("") + "."
   archive = archive_of(
@@ -64,6 +65,10 @@ test "any scrap or tile that a file can give reads back" (label: Text, tiles: Li
 
   expect archive.board.pieces[0].scrap.lines() == ["?{row}"]
   expect decode(archive.encode()) == archive
+}
+
+test "an archive that has an invisible tile still opens" {
+  expect refusal_of(archive_of(pier).encode().replace("♣", "\u{2800}")) == "none"
 }
 
 test "a scrap isn't added past the edge of the canvas" {

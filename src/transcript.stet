@@ -10,7 +10,7 @@
 //     ~?=.
 import unicode
 import ./legend
-import ./scrap { Scrap }
+import ./scrap { Flaw, Scrap }
 
 pub data Transcript { tiles: List<legend.Entry> = [], scraps: List<Scrap> = [] }
 
@@ -85,8 +85,20 @@ fn Draft.add_line(edit self, line: Str, line_number: Int) {
       fail Mistake { line_number, message: "a scrap's rows can't have other lines between them" }
     }
 
+    if line.char_list().find_where(char => is_invisible(char)) is some(column) {
+      fail Mistake { line_number, message: Flaw.bad_tile(@rows.size, column).message() }
+    }
+
     @rows.push((line_number, line))
   }
+}
+
+const braille_blank: Char = '\u{2800}'
+
+// Such a character stands for a cell that someone left blank, and would be drawn as a gap. Only new
+// scraps are refused for it, so that an archive which has one still opens.
+pub fn is_invisible(char: Char) -> Bool {
+  char == braille_blank or unicode.is_default_ignorable(char)
 }
 
 fn Draft.finish(self) -> Scrap {
