@@ -122,6 +122,13 @@ pub spec fn keeps_offsets(before: [Piece], after: [Piece]) -> Bool {
     }
 }
 
+// Any two scraps that were locked together still are.
+pub spec fn keeps_locks(before: [Piece], after: [Piece]) -> Bool {
+  after.size == before.size and every i, a in before {
+    every j, b in before { a.group != b.group or after[i].group == after[j].group }
+  }
+}
+
 fn stays_on_canvas(piece: Piece, shift: Point) -> Bool {
   Coordinate.of(piece.x + shift.x) is not none and Coordinate.of(piece.y + shift.y) is not none
 }

@@ -1,7 +1,7 @@
 // What each key does.
 import extra/tui { Key, Mods }
 import ./app { App, Review, Suggestions, off_canvas_message }
-import ./board { OffCanvas, keeps_offsets }
+import ./board { OffCanvas, keeps_locks, keeps_offsets }
 import ./geometry { Point }
 
 // How many cells a direction moves with Shift.
@@ -13,6 +13,9 @@ pub type Request = quit | export | search | suspend
 pub fn press(edit app: App, key: Key, mods: Mods) -> Request? {
   // In any mode, no key but remove, undo and redo loses a scrap or bends a group.
   claim key is :char('X' | 'z' | 'Z') or keeps_offsets(old app.board.pieces, app.board.pieces)
+
+  // Nor does any but those and unlock take a group apart, which would let a later key bend it.
+  claim key is :char('u' | 'X' | 'z' | 'Z') or keeps_locks(old app.board.pieces, app.board.pieces)
 
   if replace(edit app.shows_help, false) { return none }
   if key == :char('q') { return :quit }

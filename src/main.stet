@@ -35,6 +35,17 @@ data Session { app: App, saved: Board? }
 fn Session.has_changes(self) -> Bool { @saved != @app.board }
 
 fn Session.save(edit self, path: Path) {
+  // The board counts as saved only once it has been, and a change is never skipped.
+  claim identical(@app.board, old @app.board)
+  claim if old @has_changes() { folder.save called }
+  claim before folder.save(_, contents) {
+    identical(contents.board, old @app.board) and identical(contents.legend, old @app.legend)
+  }
+
+  claim if succeeds and old @has_changes() { folder.save returned _ }
+  claim if fails { @has_changes() }
+  claim if succeeds { @saved == @app.board }
+
   if @has_changes() {
     // A save that fails may still have replaced the file, so undoing the change isn't enough.
     @saved = none
@@ -47,6 +58,8 @@ fn Session.save(edit self, path: Path) {
 
 // After a failure the work stays on the screen, and the save is tried again.
 fn Session.try_to_save(edit self, path: Path) {
+  claim Session.save called
+
   @save(path) catch failure { @app.warning = "{failure.message} (Ctrl-C quits anyway)" }
 }
 
@@ -127,6 +140,9 @@ fn run(options: Options) -> ui.Ending {
 }
 
 fn save_or_print(edit session: Session, path: Path) {
+  claim Session.save called
+  claim if succeeds { Session.save returned _ } else { Console.print called }
+
   session.save(path) catch failure {
     Console.print(session.app.archive().encode())
     fail Failure { message: "{failure.message}. What's printed above belongs in archive.json" }
