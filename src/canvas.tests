@@ -25,6 +25,22 @@ test "a hidden cell isn't painted as agreement or as conflict" {
   ]
 }
 
+test "a tile has its color from the legend, and a hidden cell has no tile's" {
+  color = each(legend.Color.all)
+  var known = Legend.new()
+  known.add(legend.Entry { tile: 'T', color, name: "tree" })
+  var app = App.new(board_of([("1", "T?xx", 0, 0)]), known)
+  app.is_zoomed_out = true
+  drawn = glyphs(app)[0].map(glyph => glyph.style.color)
+  palette: List<Color> = legend.Color.all.map(each => :numbered(each.terminal_number))
+  expect drawn[0] == :numbered(color.terminal_number)
+    and palette.count(each => each == drawn[0]) == 1
+  expect not palette.has(drawn[1])
+
+  // This tile isn't in the legend.
+  expect palette.has(drawn[2]) and drawn[3] == drawn[2]
+}
+
 test "the backgrounds can be told apart" {
   backgrounds = [
     other_background,
