@@ -61,7 +61,7 @@ fn count_votes(tiles: [Tile]) -> Verdict {
   first = tiles.first() else return :unseen
   if tiles.all(tile => tile == first) { return :agreed(first) }
 
-  leader = tiles.max_by(tile => tiles.count(other => other == tile)) else return :unseen
+  leader = tiles.max_by(tile => tiles.count(other => other == tile)) else panic("there's a vote")
   lead = tiles.count(other => other == leader)
   is_tied = tiles.any(tile => tile != leader and tiles.count(other => other == tile) == lead)
   if is_tied { :tied } else { :majority(leader) }

@@ -161,8 +161,9 @@ pub fn tally(
   shift: Point = Point { x: 0, y: 0 },
 ) -> Tally {
   var total = Tally {}
-  their_area = board.bounds(theirs) else return total
-  area = board.bounds(ours)?.moved(shift).intersection(their_area) else return total
+  our_area = board.bounds(ours) else panic("a group has a member")
+  their_area = board.bounds(theirs) else panic("a group has a member")
+  area = our_area.moved(shift).intersection(their_area) else return total
   their_cells = board.survey(theirs, area)
   for point, readings in board.survey(ours, area.moved(shift.negated())) {
     total.add(readings, their_cells.get(point.plus(shift)) else continue, rarity)
