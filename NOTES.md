@@ -8,6 +8,11 @@
   gets a map of its own.
 - **What is exported while some groups are still apart?** Here each group is a region of its own,
   since where loose groups lie on the canvas is no evidence of anything.
+- **How large can an archive get?** The spec gives no size. Here a search tries every offset and
+  can't be called off, which is slow for a large group (see Speed in README.md). A search that skips
+  unlikely offsets would be quicker, but could miss a fit.
+- **Should an edit to archive.json be noticed while the archive is open?** Here it isn't, and the
+  next save overwrites it. Refusing to save would keep the edit, and put the session's work at risk.
 
 ## Rules that must always hold
 1. A cell that was hidden in a screenshot never counts as agreement or as conflict.
@@ -33,6 +38,7 @@
 - Unlocking or removing a scrap splits its group if nothing else holds the parts together.
 - The record of disagreements covers locked scraps only. The canvas marks loose overlaps too.
 - A scrap's rows all have the same width, and have no other lines between them.
+- A line that starts with `note:`, `tile:`, `scrap:`, `version:` or `source:` is never a row.
 - Scraps are known by name. One that's given again is skipped, and a different one with that name is
   refused, so to correct a scrap, remove it and add it again. A tile can't be given a second name.
 - If any file is refused, nothing is added.
