@@ -1,18 +1,10 @@
 # Notes
 
 ## Open questions
-- **May scraps of the same version outvote each other?** The spec only forbids it across versions.
-  Here the tile that most scraps of a version show goes on that version's map, and the dispute stays
-  on record. A tie shows no tile.
-- **What does the combined map show where versions differ?** Here it shows no tile, and each version
-  gets a map of its own.
-- **What is exported while some groups are still apart?** Here each group is a region of its own,
-  since where loose groups lie on the canvas is no evidence of anything.
-- **How large can an archive get?** The spec gives no size. Here a search tries every offset and
-  can't be called off, which is slow for a large group (see Speed in README.md). A search that skips
-  unlikely offsets would be quicker, but could miss a fit.
-- **Should an edit to archive.json be noticed while the archive is open?** Here it isn't, and the
-  next save overwrites it. Refusing to save would keep the edit, and put the session's work at risk.
+- **Do hidden cells count toward the pair that "shares the most cells" in a ruling?** Here they do:
+  a cell is shared if both scraps cover it.
+- **What should Enter do on several groups, if the best match is ruled out?** Here it refuses, and
+  doesn't fall back on a worse match.
 
 ## Rules that must always hold
 1. A cell that was hidden in a screenshot never counts as agreement or as conflict.
@@ -22,8 +14,15 @@
 5. Any cell of the exported map can be traced to its sources, even those that were outvoted.
 6. A rare tile counts for more in a suggestion than endless grass.
 7. My work is never lost: the archive opens as I left it.
+8. Two scraps are never suggested or locked at an offset that I've ruled out, until I take the
+   ruling back.
+9. `a` locks only fits that are sure at that moment, and never bends or splits a group.
 
 ## Other rules
+- The tile that most scraps of a version show goes on that version's map, and the dispute stays on
+  record. A tie shows no tile.
+- Where versions differ, the combined map shows no tile. Each version gets a map of its own.
+- Each group is exported as a region of its own, wherever it lies on the canvas.
 - A cell that only one version saw shows that version's tile on the combined map, and never on
   another version's map. A tie in any version is a tie on the combined map.
 - In the view of one version, a cell that only other versions cover is shaded, and left blank.
@@ -31,7 +30,29 @@
   around a name, a version or a source in a file are dropped.
 - A fit's score adds the weight of each tile that agrees, in any versions, and takes off 40 for a
   conflict and 20 for a difference between versions. A tile that fills 70% of the known cells weighs
-  2, and one that fills 0.1% weighs 307. The nine best scores above 0 are suggested.
+  2, and one that fills 0.1% weighs 307.
+- A fit is an offset between two groups that scores above 0, and isn't ruled out. An archive has no
+  size limit, and a search tries every offset.
+- A fit is *clean* if it has at least 30 agreeing cells for each conflict or difference between
+  versions. It's *likely* if it's clean, has at least 10 agreeing cells, and scores more than twice
+  as much as every other clean fit between the same two groups, listed or not. It's *sure* if it's
+  likely and has at least 40 agreeing cells.
+- `f` lists nine fits at most: the sure ones, the likely ones and then the rest, each by falling
+  score. Equal ones go by the other group's earliest added scrap, and then in reading order.
+- A ruling names the two scraps, one from each group, that share the most cells in the fit. A tie
+  goes to the earliest added in the selected group, and then in the other. Its offset is from the
+  second scrap's top left cell to the first's.
+- A ruling holds from either side, however the groups grow or split. The two scraps can still be
+  slid there, but Enter refuses the lock, and names them.
+- After `n`, the list is searched afresh and starts at its top, or closes if nothing is left. `r`
+  lists the oldest ruling first, and stays open until Esc, or until the last one is taken back.
+- Rulings are saved with the work. Making one or taking one back is a step for undo, and removing a
+  scrap drops its rulings. An archive is damaged if a ruling doesn't name two of its scraps, or if
+  those are locked at that offset.
+- `a` locks the first fit that `f` would list for as long as that's sure, and one `z` undoes the
+  run. It also stops at a fit that would go past the edge of the canvas.
+- Esc, `q` and Ctrl-C stop a run, at the latest when the current search ends, and keep its locks.
+  Other keys do nothing during a run, even Ctrl-Z.
 - When a fit is taken, the group with fewer scraps moves, and any group in its way is set aside.
 - A lock needs at least one known cell that agrees, so scraps that only touch can't be locked.
   Conflicts don't stop a lock. Each lock joins two groups.
@@ -46,6 +67,7 @@
   and at the end. If saving fails, `q` doesn't quit until a save has worked, even if the change is
   undone, and after Ctrl-C the archive is printed. Undo reaches back to the start of the run.
 - Only one window can have an archive open. A damaged archive is refused, and left as it is.
+- An edit to archive.json while the archive is open isn't noticed, and the next save overwrites it.
 - An export replaces the previous one, even if that's been edited below its start. It's refused if
   map.txt or sources.jsonl is a link, or any other file that isn't empty.
 - If either file of an export can't be written, both stay as they were. If it's cut off while it
