@@ -3,15 +3,17 @@ import cores
 import ./board { Board, is_rigid_motion }
 import ./cell { Reading }
 import ./geometry { Point, Rect }
+import ./grade { Grade }
 import ./overlap { Contact, Tally }
 import ./rarity { Rarity }
 
 pub const max_fits = 9
 
 // Moving the group by `shift` would make this contact.
-pub data Fit { shift: Point, contact: Contact }
+pub data Fit { shift: Point, contact: Contact, grade: Grade }
 
-// Returns the fits with the highest scores, best first. Only a score above 0 is a fit.
+// Returns the best fits, by grade, then by score, and then by the other group's earliest scrap.
+// Only a score above 0 is a fit.
 pub fn suggest(board: Board, group: Int, rarity: Rarity) -> List<Fit> {
   ours = board.members(group)
   others = board.groups().filter(members => board.pieces[members[0]].group != group)
@@ -20,20 +22,23 @@ pub fn suggest(board: Board, group: Int, rarity: Rarity) -> List<Fit> {
   var sheets = List<Sheet>()
   for members in others { sheets.push(Sheet.new(board, members, edit their_kinds)) }
 
-  scores = cores.map(our_kinds.readings, kind => their_kinds.scores_against(kind, rarity))
+  worths = cores.map(our_kinds.readings, kind => their_kinds.worths_against(kind, rarity))
   found = cores.map(List.filled_by(sheets.size, other => other), other => {
-    var best = List<Candidate>()
-    score_every_shift(our_sheet, sheets[other], scores, (shift, score) => {
-      keep_if_best(edit best, Candidate { other, shift, score })
+    var shortlist = Shortlist {}
+    score_every_shift(our_sheet, sheets[other], worths, (shift, total) => {
+      shortlist.offer(Candidate { other, shift, score: total.score }, is_clean: total.margin >= 0)
     })
 
-    best
+    shortlist.graded(shift => overlap.tally(board, ours, others[other], rarity, shift))
   })
 
-  ranked = found.flat_map(best => best).sorted_by(candidate => -candidate.score)
+  ranked = found
+    .flat_map(best => best)
+    .sorted_by(candidate => (Int(candidate.grade), -candidate.score, others[candidate.other][0]))
 
   ranked.first_items(max_fits).map(candidate => {
-    describe(board, ours, others[candidate.other], candidate.shift, rarity)
+    contact = describe(board, ours, others[candidate.other], candidate.shift, rarity)
+    Fit { shift: candidate.shift, contact, grade: candidate.grade }
   })
 }
 
@@ -75,26 +80,39 @@ pub fn Fit.apply(self, board: Board, group: Int) -> Board {
   placed
 }
 
-data Candidate { other: Size, shift: Point, score: Int }
+data Candidate { other: Size, shift: Point, score: Int, grade: Grade = :ungraded }
+
+// The best fits with one other group. Only the best clean one can have a grade, and the next is its
+// rival. Those two are kept apart, since any number of fits that aren't clean may outscore them.
+data Shortlist { best: List<Candidate> = [], clean: List<Candidate> = [] }
+
+fn Shortlist.offer(edit self, candidate: Candidate, is_clean: Bool) {
+  keep_if_best(edit @best, candidate, max_fits)
+  if is_clean { keep_if_best(edit @clean, candidate, 2) }
+}
+
+fn Shortlist.graded(self, tally_at: fn(Point) -> Tally) -> List<Candidate> {
+  leader = @clean.first() else return @best
+  grade = Grade.of(tally_at(leader.shift), @clean.get(1)?.score)
+  if grade is :ungraded { return @best }
+  @best.filter(candidate => candidate != leader) + [Candidate { ..leader, grade }]
+}
 
 // Of two equal scores, the one that was found first stays ahead.
-fn keep_if_best(edit best: List<Candidate>, candidate: Candidate) {
-  if best.size == max_fits and candidate.score <= best[max_fits - 1].score { return }
+fn keep_if_best(edit best: List<Candidate>, candidate: Candidate, limit: Size) {
+  if best.size == limit and candidate.score <= best[limit - 1].score { return }
 
   best.insert(best.partition_point(kept => kept.score >= candidate.score), candidate)
-  best.truncate(max_fits)
+  best.truncate(limit)
 }
 
 // The contact is named after the piece that most of the group would lie on.
-fn describe(board: Board, ours: [Size], theirs: [Size], shift: Point, rarity: Rarity) -> Fit {
+fn describe(board: Board, ours: [Size], theirs: [Size], shift: Point, rarity: Rarity) -> Contact {
   areas = ours.map(index => board.pieces[index].area().moved(shift))
   piece = theirs.max_by(index => areas.sum(area => area.shared_cells(board.pieces[index].area())))
     else panic("a group has a member")
 
-  Fit {
-    shift,
-    contact: Contact { piece, tally: overlap.tally(board, ours, theirs, rarity, shift) },
-  }
+  Contact { piece, tally: overlap.tally(board, ours, theirs, rarity, shift) }
 }
 
 // Cells with the same tiles in the same versions are of one kind. The score for each pair of kinds
@@ -117,11 +135,15 @@ fn Kinds.number(edit self, readings: [Reading]) -> Size? {
   number
 }
 
-fn Kinds.scores_against(self, ours: [Reading], rarity: Rarity) -> List<Int> {
+// What one pair of cells adds to a total. It's narrow because there's one for each pair of kinds.
+data Worth { score: i32, margin: i32 }
+data Total { score: Int = 0, margin: Int = 0 }
+
+fn Kinds.worths_against(self, ours: [Reading], rarity: Rarity) -> List<Worth> {
   @readings.map(theirs => {
     var tally = Tally {}
     tally.add(ours, theirs, rarity)
-    tally.score
+    Worth { score: i32(tally.score), margin: i32(grade.margin(tally)) }
   })
 }
 
@@ -142,26 +164,31 @@ fn Sheet.new(board: Board, members: [Size], edit kinds: Kinds) -> Sheet {
 
 // Reports each shift of our sheet that scores above 0. A pair of cells meets at exactly one shift,
 // so each pair is visited once. The totals are kept for one row of shifts at a time.
-fn score_every_shift(ours: Sheet, theirs: Sheet, scores: [List<Int>], report: fn(Point, Int)) {
+fn score_every_shift(ours: Sheet, theirs: Sheet, worths: [List<Worth>], report: fn(Point, Total)) {
   last_column = ours.area.width() - 1
   aligned = theirs.area.corner().minus(ours.area.corner())
   for down in 1 - ours.rows.size..theirs.rows.size {
-    var totals = List.filled(last_column + theirs.area.width(), 0)
+    var totals = List.filled(last_column + theirs.area.width(), Total {})
     for row in max(0, -down)..min(ours.rows.size, theirs.rows.size - down) {
       their_row = theirs.rows[row + down]
       for spot in ours.rows[row] {
-        add_row(edit totals[last_column - spot.column..], their_row, scores[spot.kind])
+        add_row(edit totals[last_column - spot.column..], their_row, worths[spot.kind])
       }
     }
 
     for index, total in totals {
-      if total > 0 {
+      if total.score > 0 {
         report(aligned.plus(Point { x: index - last_column, y: down }), total)
       }
     }
   }
 }
 
-fn add_row(edit totals: [Int], row: [Spot], scores: [Int]) {
-  for spot in row { totals[spot.column] += scores[spot.kind] }
+fn add_row(edit totals: [Total], row: [Spot], worths: [Worth]) {
+  for spot in row {
+    worth = worths[spot.kind]
+    edit total = totals[spot.column]
+    total.score += worth.score
+    total.margin += worth.margin
+  }
 }

@@ -1,5 +1,7 @@
 import tasks
-import ./fixtures { Sketch, board_from, board_of, positions, scrap_of }
+import ./fixtures {
+  Sketch, Strip, board_from, board_from_strips, board_of, east, positions, rows_of, scrap_of, west,
+}
 import ./model
 
 fn fits_for_first(board: Board) -> List<Fit> {
@@ -58,9 +60,15 @@ test "the fits are the best that sliding by hand could find" (first: Sketch, res
     }
   }
 
-  best = scores.filter(score => score > 0).sorted().reversed()
+  // A fit that has a grade goes ahead, whatever its score.
+  var best = scores.filter(score => score > 0).sorted().reversed()
   fits = suggest(board, group, rarity)
-  expect fits.map(fit => fit.contact.tally.score) == best.first_items(9)
+  graded = fits.filter(fit => fit.grade is not :ungraded).map(fit => fit.contact.tally.score)
+  for score in graded {
+    best.remove(best.find(score) else panic("no slide has that score"))
+  }
+
+  expect fits.map(fit => fit.contact.tally.score) == (graded + best).first_items(9)
   for fit in fits {
     var slid = copy board
     slid.move_group(group, fit.shift)
@@ -69,33 +77,85 @@ test "the fits are the best that sliding by hand could find" (first: Sketch, res
   }
 }
 
+fn expect_the_models_fits(board: Board, group: Int) {
+  firsts = model.grouping(board.pieces)
+  listed = suggest(board, group, Rarity.new(board)).map(fit => {
+    Tally { agreements, conflicts, changes, score, .. } = fit.contact.tally
+    model.Offer {
+      other: firsts[fit.contact.piece],
+      x: fit.shift.x,
+      y: fit.shift.y,
+      counts: model.Counts { agreements, conflicts, changes, score },
+      grade: fit.grade.label,
+    }
+  })
+
+  expect listed == model.offers(board.pieces, group).first_items(9)
+}
+
 test "the fits and their counts are the plain model's" (first: Sketch, rest: List<Sketch>) {
   board = board_from([first] + rest.first_items(6))
-  seen = model.sightings(board.pieces)
-  group = board.pieces[0].group
-  var scores = List<Int>()
-  for other in Set.of(board.pieces.map(piece => piece.group).filter(other => other != group)) {
-    for y in -6..=6 {
-      for x in -6..=6 {
-        scores.push(model.overlap_counts(seen, group, other, x, y).score)
-      }
-    }
-  }
+  expect_the_models_fits(board, board.pieces[0].group)
+}
 
-  fits = fits_for_first(board)
-  best = scores.filter(score => score > 0).sorted().reversed()
-  expect fits.map(fit => fit.contact.tally.score) == best.first_items(9)
+test "the fits and their grades are the plain model's" (first: Strip, rest: List<Strip>) {
+  board = board_from_strips([first] + rest.first_items(4))
+  expect_the_models_fits(board, board.pieces[0].group)
+}
 
-  var offered = Set<(Int, Point)>()
-  for fit in fits {
-    other = board.pieces[fit.contact.piece].group
-    Tally { agreements, conflicts, changes, score, .. } = fit.contact.tally
-    expect model.Counts { agreements, conflicts, changes, score }
-      == model.overlap_counts(seen, group, other, fit.shift.x, fit.shift.y)
+// Returns the other scrap, the grade and the score of each fit.
+fn listing(board: Board) -> List<Text> {
+  fits_for_first(board).map(fit => {
+    "{board.pieces[fit.contact.piece].scrap.name} {fit.grade} {fit.contact.tally.score}"
+  })
+}
 
-    expect other != group and not offered.has((other, fit.shift))
-    offered.add((other, fit.shift))
-  }
+test "a fit is sure from 40 agreeing cells, and likely from 10" {
+  expect listing(rows_of([west, west])) == ["B sure 2160"]
+  expect listing(rows_of([west, "?" + west[1..]])) == ["B likely 2067"]
+  expect fits_for_first(rows_of([west, west[..10]]))[0].grade is :likely
+  expect fits_for_first(rows_of([west, west[..9]]))[0].grade is :ungraded
+}
+
+test "a grade takes 30 agreeing cells for each conflict or change" {
+  version = each("1", "2")
+  (ours, theirs, expected) = each(
+    (west + "1", west + "2", Grade.sure),
+    (west + "12", west + "34", Grade.ungraded),
+    (west[..30] + "1", west[..30] + "2", Grade.likely),
+    (west[..29] + "1", west[..29] + "2", Grade.ungraded),
+  )
+
+  expect fits_for_first(board_of([("1", ours, 0, 0), (version, theirs, 0, 3)]))[0].grade == expected
+}
+
+test "a grade takes more than twice the score of a clean rival, however small" {
+  expect listing(rows_of([west, west + west])) == ["B ungraded 2160", "B ungraded 2160"]
+
+  // The third scrap makes all the tiles equally common.
+  (size, expected) = each((5, Grade.ungraded), (4, Grade.likely))
+  board = rows_of([west[..10], west[..10] + west[..size], west[size..10]])
+  expect fits_for_first(board).first_where(fit => fit.contact.piece == 1)?.grade == expected
+}
+
+test "grades come before scores" {
+  board = rows_of([west + east, west + east[..37] + "123", west[..10], west])
+  expect listing(board) == ["D sure 2850", "C likely 630", "B ungraded 6171"]
+}
+
+test "a clean fit and its rival count, even if ten fits outscore them" {
+  flawed = List.filled(10, west + east[..37] + "123").join(" ")
+  clean = west + "?".repeat(40)
+  expect fits_for_first(rows_of([west + east, "{flawed} {clean}"]))[0].grade is :sure
+
+  fits = fits_for_first(rows_of([west + east, "{flawed} {clean} {clean}"]))
+  expect fits.size == 9 and fits.all(fit => fit.grade is :ungraded and fit.shift.y < 13)
+}
+
+test "equal fits go by the other group's earliest scrap, and not by its size" {
+  var board = board_of(List.filled(4, ("1", west, 0, 0)))
+  board.lock(board.pieces[2].group, board.pieces[3].group)
+  expect fits_for_first(board).map(fit => fit.contact.piece) == [1, 2]
 }
 
 // Makes one group of 30 rows, each seen by `depth` scraps, and then a loose scrap.

@@ -75,7 +75,40 @@ pub fn board_from(sketches: [Sketch]) -> Board {
 
 // Makes the same scraps, but locks them only where a known cell agrees, as the program does.
 pub fn sound_board_from(sketches: [Sketch]) -> Board {
-  pieces = board_from(sketches).pieces
+  held_by_evidence(board_from(sketches).pieces)
+}
+
+fn held_by_evidence(pieces: [Piece]) -> Board {
   firsts = model.grouping_by_evidence(pieces)
   Board.of(List.filled_by(pieces.size, index => Piece { ..pieces[index], group: firsts[index] }))
+}
+
+// Eighty tiles, all different.
+pub const west = "abcdefghijklmnopqrstuvwxyzABCDEFGHIJKLMN"
+pub const east = "OPQRSTUVWXYZ0456789#$%&()*+,-./:;<=>@[]^"
+
+// Makes loose scraps of version 1 that are one row each.
+pub fn rows_of(rows: [Text]) -> Board {
+  board_of(List.filled_by(rows.size, index => ("1", rows[index][..], 0, 3 * index)))
+}
+
+// A generated scrap that's long enough to earn a grade. It's one row of a world that repeats
+// itself.
+pub data Strip { start: Small, length: Small, flaw: Small, is_patched: Bool, group: Small }
+
+pub fn board_from_strips(strips: [Strip]) -> Board {
+  world = west + "~~~~~" + west[..25] + east
+  var pieces = List<Piece>()
+  for index, strip in strips {
+    x = [0, 5, 30, 45][strip.start]
+    row = world[x..x + [10, 41, 50, 65][strip.length]]
+    flawed = row[..7] + [row[7..8], row[7..8], "?", "_"][strip.flaw] + row[8..]
+    scrap = scrap_of("{index}", if strip.is_patched { "2" } else { "1" }, flawed)
+
+    // Half of them are loose.
+    group = if strip.group < 2 { strip.group } else { 2 + index }
+    pieces.push(Piece { scrap: Frozen.of(scrap), x, y: 0, group })
+  }
+
+  held_by_evidence(pieces)
 }

@@ -97,6 +97,48 @@ pub fn overlap_counts(all: [Sighting], ours: Int, theirs: Int, x: Int, y: Int) -
   counts
 }
 
+// A fit of one group with another, which is named by its earliest piece.
+pub data Offer { other: Size, x: Int, y: Int, counts: Counts, grade: Text = "" }
+
+fn is_clean(counts: Counts) -> Bool {
+  counts.agreements >= 30 * (counts.conflicts + counts.changes)
+}
+
+// Returns every fit of a group, in the order that they're listed in.
+pub fn offers(pieces: [Piece], group: Int) -> List<Offer> {
+  seen = sightings(pieces)
+  firsts = grouping(pieces)
+
+  // Nothing scores above 0 unless some tile agrees.
+  var places = Set<(Size, Int, Int)>()
+  for a in seen.filter(each => each.group == group) {
+    for b in seen {
+      if b.group != group and a.tile == b.tile {
+        places.add((firsts[b.piece], b.x - a.x, b.y - a.y))
+      }
+    }
+  }
+
+  fits = places
+    .map(((other, x, y)) => {
+      Offer { other, x, y, counts: overlap_counts(seen, group, pieces[other].group, x, y) }
+    })
+    .filter(fit => fit.counts.score > 0)
+
+  fits.map(fit => Offer { ..fit, grade: grade_among(fits, fit) }).sorted_by(fit => {
+    (fit.grade != "sure", fit.grade != "likely", -fit.counts.score, fit.other, fit.y, fit.x)
+  })
+}
+
+fn grade_among(fits: [Offer], fit: Offer) -> Text {
+  rivals = fits.filter(each => each != fit and each.other == fit.other and is_clean(each.counts))
+  is_likely = is_clean(fit.counts)
+    and fit.counts.agreements >= 10
+    and rivals.all(rival => fit.counts.score > 2 * rival.counts.score)
+
+  if is_likely and fit.counts.agreements >= 40 { "sure" } else if is_likely { "likely" } else { "" }
+}
+
 // Names each piece's group by its first member, since the groups' own numbers mean nothing.
 pub fn grouping(pieces: [Piece]) -> List<Size> {
   pieces.map(piece => pieces.find_where(other => other.group == piece.group) else panic("itself"))

@@ -4,6 +4,7 @@ import extra/tui { Run, Style }
 import ./app { App, Review, Suggestions }
 import ./canvas
 import ./cell { Reading }
+import ./fit { Fit }
 import ./geometry { Point }
 import ./overlap { Tally }
 import ./provenance { Testimony }
@@ -66,9 +67,10 @@ fn fit_list(app: App, suggestions: Suggestions) {
   fits = suggestions.fits
   ui.panel("Fits for {app.piece().scrap.name}", height: :fill, () => {
     _ = ui.list("fits", fits.size, suggestions.chosen, index => ui.row(gap: 1, () => {
-      contact = fits[index].contact
+      Fit { contact, grade, .. } = fits[index]
       ui.label("{contact.tally.score}", align: :right, width: :fixed(6))
       ui.label(app.board.pieces[contact.piece].scrap.name, width: :fill)
+      if grade is not :ungraded { ui.label(grade.label) }
       if contact.tally.conflicts > 0 { ui.label("{contact.tally.conflicts}{scrap.tie_mark}") }
       if contact.tally.changes > 0 { ui.label("{contact.tally.changes}{scrap.change_mark}") }
     }))

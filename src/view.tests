@@ -1,7 +1,7 @@
 // A Session runs the view with no terminal.
 import extra/tui { Frame }
 import ./archive
-import ./fixtures { board_of, locked, positions }
+import ./fixtures { board_of, east, locked, positions, rows_of, west }
 import ./legend { Legend }
 import ./transcript
 import ./geometry { Point }
@@ -124,6 +124,22 @@ test "the list of fits marks a single conflict or change" {
   (version, mark) = each(("1", " 1! │"), ("2", " 1≠ │"))
   var app = app_of([("1", "abcdeX", 0, 0), (version, "abcdeY", 0, 9)])
   expect type_keys(edit app, "f").lines().any(line => line.contains(" B ") and line.ends_with(mark))
+}
+
+fn app_of_rows(rows: [Text]) -> App { App.new(rows_of(rows), Legend.new()) }
+
+// Returns the lines of the sidebar's top panel, with single spaces.
+fn listed(screen: Str) -> List<Text> {
+  lines = screen.lines()[1..]
+  end = lines.find_where(line => not line.contains("││")) else panic("the panel has an end")
+  lines[..end]
+    .map(line => line.split_text("│").list()[3].words().list().join(" "))
+    .filter(line => not line.is_empty())
+}
+
+test "the list of fits says which are sure or likely" {
+  var app = app_of_rows([west + east, west + east[..37] + "123", west[..10], west])
+  expect listed(type_keys(edit app, "f")) == ["2850 D sure", "630 C likely", "6171 B 3!"]
 }
 
 test "Enter locks a fit, and Space only places it" {

@@ -1,0 +1,26 @@
+// How far a fit can be trusted.
+import ./overlap { Tally }
+
+// The best grade comes first.
+pub table Grade | label: Str {
+  sure          | "sure"
+  likely        | "likely"
+  ungraded      | ""
+}
+
+const agreements_per_disagreement = 30
+const agreements_if_likely = 10
+const agreements_if_sure = 40
+
+// Returns how many agreeing cells an overlap has to spare. It's clean if that's 0 or more. An
+// overlap's margin is the sum of its cells' margins, so a search can add it up as it does a score.
+pub fn margin(tally: Tally) -> Int {
+  tally.agreements - agreements_per_disagreement * (tally.conflicts + tally.changes)
+}
+
+// `rival_score` is that of the best other clean fit between the same two groups, if there is one.
+pub fn Grade.of(tally: Tally, rival_score: Int?) -> Grade {
+  if margin(tally) < 0 or tally.agreements < agreements_if_likely { return :ungraded }
+  if rival_score is some(rival) and tally.score <= 2 * rival { return :ungraded }
+  if tally.agreements < agreements_if_sure { :likely } else { :sure }
+}
