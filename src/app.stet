@@ -1,6 +1,6 @@
 // The state of the interface, and what the archivist can do to it. There are no ports here.
 import ./archive { Archive }
-import ./board { Board, OffCanvas, Piece }
+import ./board { Board, OffCanvas, Piece, RuledOut }
 import ./fit { Fit }
 import ./geometry { Point }
 import ./history { History, Snapshot }
@@ -131,7 +131,9 @@ pub fn App.select_next_group(edit self) {
 pub fn App.lock(edit self) {
   contact = @contact() else return @say("Slide it onto another scrap first.")
   if contact.tally.agreements == 0 { return @say("No known cell agrees, so it can't be locked.") }
-  @lock_to(contact)
+  @lock_to(contact) catch RuledOut { ruling } {
+    @say("{@board.describe(ruling)} is ruled out, so it can't be locked.")
+  }
 }
 
 fn App.lock_to(edit self, contact: Contact) {
@@ -164,7 +166,9 @@ pub fn App.accept(edit self, suggestions: Suggestions, locks: Bool) {
   chosen = suggestions.fits[suggestions.chosen]
   @board = chosen.apply(@board, @piece().group)
   @mode = :arranging
-  if locks { @lock_to(chosen.contact) }
+  if locks {
+    @lock_to(chosen.contact) catch RuledOut { .. } { panic("a fit isn't ruled out") }
+  }
 }
 
 // Leaves the largest group where it is, and lays out the others below it.

@@ -1,4 +1,4 @@
-// Where each scrap lies on the canvas, and which scraps are locked together.
+// Where each scrap lies on the canvas, which scraps are locked together, and what's ruled out.
 import ./cell { Reading }
 import ./geometry { Point, Rect }
 import ./scrap { Scrap, Tile }
@@ -17,8 +17,11 @@ pub fn Piece.area(self) -> Rect {
 // The point has to be in the piece's area.
 pub fn Piece.tile_at(self, point: Point) -> Tile? { @scrap.rows[point.y - @y][point.x - @x] }
 
-// A piece is known by its index here.
-pub type Board { pub readonly pieces: List<Piece> = [] }
+// The archivist's word that the first piece doesn't belong at this offset from the second.
+pub data Ruling { first: Size, second: Size, offset: Point }
+
+// A piece is known by its index here. The oldest ruling comes first.
+pub type Board { pub readonly pieces: List<Piece> = [], pub readonly rulings: List<Ruling> = [] }
 
 pub data OffCanvas {}
 
@@ -145,16 +148,60 @@ pub fn Board.set_aside(edit self, groups: [Int]) {
   }
 }
 
-// Makes two groups one, where they lie.
+pub data RuledOut { ruling: Ruling }
+
+// Makes two groups one, where they lie, unless that's ruled out.
 pub fn Board.lock(edit self, group: Int, other: Int) {
   claim is_regrouping(old @pieces, @pieces)
-  claim every i, before in old @pieces {
-    @pieces[i].group == if before.group == other { group } else { before.group }
+  claim if fails { identical(self, old self) }
+  claim if succeeds {
+    every i, before in old @pieces {
+      @pieces[i].group == if before.group == other { group } else { before.group }
+    }
+  }
+
+  for ruling in @rulings {
+    if @shift_against(ruling, other, group) == Point { x: 0, y: 0 } { fail RuledOut { ruling } }
   }
 
   for edit piece in @pieces {
     if piece.group == other { piece.group = group }
   }
+}
+
+// Returns the shifts of one group that are ruled out as fits with another.
+pub fn Board.ruled_out_shifts(self, group: Int, other: Int) -> List<Point> {
+  @rulings.filter_map(ruling => @shift_against(ruling, group, other))
+}
+
+// Returns the shift of a group that would go against a ruling, if that's between it and the other.
+fn Board.shift_against(self, ruling: Ruling, group: Int, other: Int) -> Point? {
+  groups = (@pieces[ruling.first].group, @pieces[ruling.second].group)
+  shift = ruling.offset.minus(@offset(ruling.first, ruling.second))
+  if groups == (group, other) { return shift }
+  if groups == (other, group) { shift.negated() } else { none }
+}
+
+// Returns how far one piece's top left cell is from another's.
+pub fn Board.offset(self, first: Size, second: Size) -> Point {
+  @pieces[first].area().corner().minus(@pieces[second].area().corner())
+}
+
+pub data AlreadyLocked {}
+
+pub fn Board.rule_out(edit self, ruling: Ruling) {
+  Ruling { first, second, offset } = ruling
+  if @pieces[first].group == @pieces[second].group and @offset(first, second) == offset {
+    fail AlreadyLocked {}
+  }
+
+  @rulings.push(ruling)
+}
+
+// Returns a ruling in words, as in "Pier on Harbor at -3, 0".
+pub fn Board.describe(self, ruling: Ruling) -> Text {
+  (first, second) = (@pieces[ruling.first].scrap, @pieces[ruling.second].scrap)
+  "{first.name} on {second.name} at {ruling.offset.x}, {ruling.offset.y}"
 }
 
 // Takes a piece out of its group. If it was all that held the rest together, they come apart too,
@@ -264,6 +311,18 @@ pub fn Board.remove(edit self, index: Size) {
 
   @unlock(index)
   @pieces.remove(index)
+  @rulings = @rulings.filter_map(ruling => ruling.after_removing(index))
+}
+
+// A ruling goes with either of its pieces, and otherwise follows them to their new indexes.
+fn Ruling.after_removing(self, index: Size) -> Ruling? {
+  if @first == index or @second == index { return none }
+
+  Ruling {
+    first: if @first > index { @first - 1 } else { @first },
+    second: if @second > index { @second - 1 } else { @second },
+    offset: @offset,
+  }
 }
 
 // Returns the members of each group, with the largest group first. People know a group by its

@@ -1,4 +1,6 @@
-import ./fixtures { Sketch, board_from, board_of, locked, positions, scrap_of, sound_board_from }
+import ./fixtures {
+  Sketch, board_from, board_of, locked, positions, ruling_of, scrap_of, sound_board_from,
+}
 import ./model
 
 test "new scraps are loose, and lie apart below the rest" {
@@ -65,4 +67,29 @@ test "saved pieces are taken exactly when their groups hold together" (sketches:
   } else {
     expect Board.of(pieces) fails Scattered { .. }
   }
+}
+
+test "a ruling stops a lock at its offset alone, however the groups have grown" {
+  var board = board_of([("1", "ab", 0, 0), ("1", "bc", 1, 0), ("1", "cd", 2, 0), ("1", "de", 3, 0)])
+  ruling = each(ruling_of(0, 3, -3, 0), ruling_of(3, 0, 3, 0))
+  board.rule_out(ruling)
+  (left, right) = (board.pieces[1].group, board.pieces[2].group)
+  board.lock(left, board.pieces[0].group)
+  board.lock(right, board.pieces[3].group)
+  expect board.lock(left, right) fails RuledOut { ruling }
+  expect board.groups().size == 2
+
+  board.move_group(left, each(Point { x: 1, y: 0 }, Point { x: 0, y: 1 }))
+  board.lock(left, right)
+  expect board.groups().size == 1 and board.rulings == [ruling]
+}
+
+test "a removed scrap takes its rulings along, and the others keep their scraps" {
+  var board = board_of(List.filled(4, ("1", "a", 0, 0)))
+  for (first, second) in [(3, 0), (1, 2), (0, 1), (2, 3)] {
+    board.rule_out(ruling_of(first, second, 1, 2))
+  }
+
+  board.remove(1)
+  expect board.rulings.map(ruling => board.describe(ruling)) == ["D on A at 1, 2", "C on D at 1, 2"]
 }

@@ -13,7 +13,7 @@ pub const max_fits = 9
 pub data Fit { shift: Point, contact: Contact, grade: Grade }
 
 // Returns the best fits, by grade, then by score, and then by the other group's earliest scrap.
-// Only a score above 0 is a fit.
+// A fit scores above 0, and isn't ruled out.
 pub fn suggest(board: Board, group: Int, rarity: Rarity) -> List<Fit> {
   ours = board.members(group)
   others = board.groups().filter(members => board.pieces[members[0]].group != group)
@@ -24,8 +24,10 @@ pub fn suggest(board: Board, group: Int, rarity: Rarity) -> List<Fit> {
 
   worths = cores.map(our_kinds.readings, kind => their_kinds.worths_against(kind, rarity))
   found = cores.map(List.filled_by(sheets.size, other => other), other => {
+    ruled_out = board.ruled_out_shifts(group, board.pieces[others[other][0]].group)
     var shortlist = Shortlist {}
     score_every_shift(our_sheet, sheets[other], worths, (shift, total) => {
+      if ruled_out.has(shift) { return }
       shortlist.offer(Candidate { other, shift, score: total.score }, is_clean: total.margin >= 0)
     })
 

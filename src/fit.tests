@@ -1,6 +1,7 @@
 import tasks
 import ./fixtures {
-  Sketch, Strip, board_from, board_from_strips, board_of, east, positions, rows_of, scrap_of, west,
+  Sketch, Small, Strip, board_from, board_from_strips, board_of, east, positions, rows_of,
+  ruling_of, scrap_of, west,
 }
 import ./model
 
@@ -90,7 +91,7 @@ fn expect_the_models_fits(board: Board, group: Int) {
     }
   })
 
-  expect listed == model.offers(board.pieces, group).first_items(9)
+  expect listed == model.offers(board.pieces, board.rulings, group).first_items(9)
 }
 
 test "the fits and their counts are the plain model's" (first: Sketch, rest: List<Sketch>) {
@@ -156,6 +157,28 @@ test "equal fits go by the other group's earliest scrap, and not by its size" {
   var board = board_of(List.filled(4, ("1", west, 0, 0)))
   board.lock(board.pieces[2].group, board.pieces[3].group)
   expect fits_for_first(board).map(fit => fit.contact.piece) == [1, 2]
+}
+
+test "an offset that's ruled out is no fit from either side, and no rival" {
+  var board = rows_of([west, west + west])
+  board.rule_out(each(ruling_of(0, 1, 40, 0), ruling_of(1, 0, -40, 0)))
+  (selected, down) = each((0, 3), (1, -3))
+  fits = suggest(board, board.pieces[selected].group, Rarity.new(board))
+  expect fits.map(fit => (fit.shift, fit.grade)) == [(Point { x: 0, y: down }, Grade.sure)]
+}
+
+test "whatever is ruled out, the fits are the plain model's" (
+  first: Sketch,
+  rest: List<Sketch>,
+  rulings: List<(u8, u8, Small, Small)>,
+) {
+  var board = board_from([first] + rest.first_items(4))
+  count = board.pieces.size
+  for (a, b, x, y) in rulings {
+    _ = board.rule_out(ruling_of(a % count, b % count, x - 1, y - 1)) catch _ {}
+  }
+
+  expect_the_models_fits(board, board.pieces[0].group)
 }
 
 // Makes one group of 30 rows, each seen by `depth` scraps, and then a loose scrap.

@@ -1,5 +1,5 @@
 // Short ways to make scraps, boards and readings in tests.
-import ./board { Board, Piece }
+import ./board { Board, Piece, Ruling }
 import ./cell { Reading }
 import ./geometry { Point }
 import ./model
@@ -111,4 +111,8 @@ pub fn board_from_strips(strips: [Strip]) -> Board {
   }
 
   held_by_evidence(pieces)
+}
+
+pub fn ruling_of(first: Size, second: Size, x: Int, y: Int) -> Ruling {
+  Ruling { first, second, offset: Point { x, y } }
 }

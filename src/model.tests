@@ -1,6 +1,6 @@
 // A slow, plain version of the rules in SPEC.md and NOTES.md, for tests to compare the program
 // with. It reads the pieces' fields, and must call none of the program's functions.
-import ./board { Piece }
+import ./board { Piece, Ruling }
 
 // A known cell of a scrap, at its place on the canvas.
 pub data Sighting { x: Int, y: Int, version: Text, tile: Char, piece: Size, group: Int }
@@ -104,8 +104,18 @@ fn is_clean(counts: Counts) -> Bool {
   counts.agreements >= 30 * (counts.conflicts + counts.changes)
 }
 
+// Returns whether the two groups would break a ruling if ours moved right by x and down by y.
+pub fn breaks(pieces: [Piece], ruling: Ruling, ours: Int, theirs: Int, x: Int, y: Int) -> Bool {
+  [a, b] = [pieces[ruling.first], pieces[ruling.second]].map(piece => {
+    if piece.group == ours { (piece.x + x, piece.y + y) } else { (Int(piece.x), Int(piece.y)) }
+  }) else panic("there are two")
+
+  Set.of([pieces[ruling.first].group, pieces[ruling.second].group]) == Set.of([ours, theirs])
+    and (a.0 - b.0, a.1 - b.1) == (ruling.offset.x, ruling.offset.y)
+}
+
 // Returns every fit of a group, in the order that they're listed in.
-pub fn offers(pieces: [Piece], group: Int) -> List<Offer> {
+pub fn offers(pieces: [Piece], rulings: [Ruling], group: Int) -> List<Offer> {
   seen = sightings(pieces)
   firsts = grouping(pieces)
 
@@ -124,6 +134,11 @@ pub fn offers(pieces: [Piece], group: Int) -> List<Offer> {
       Offer { other, x, y, counts: overlap_counts(seen, group, pieces[other].group, x, y) }
     })
     .filter(fit => fit.counts.score > 0)
+    .filter(fit => {
+      not rulings.any(
+        ruling => breaks(pieces, ruling, group, pieces[fit.other].group, fit.x, fit.y)
+      )
+    })
 
   fits.map(fit => Offer { ..fit, grade: grade_among(fits, fit) }).sorted_by(fit => {
     (fit.grade != "sure", fit.grade != "likely", -fit.counts.score, fit.other, fit.y, fit.x)

@@ -78,7 +78,7 @@ fn fit_list(app: App, suggestions: Suggestions) {
 
   contact = fits[suggestions.chosen].contact
   target = suggestions.preview.pieces[contact.piece]
-  offset = suggestions.preview.pieces[app.selected].area().corner().minus(target.area().corner())
+  offset = suggestions.preview.offset(app.selected, contact.piece)
   ui.panel("This fit", height: :fixed(7), () => {
     ui.label("On {target.scrap.name}")
     ui.label("Offset {offset.x}, {offset.y}")

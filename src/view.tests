@@ -1,7 +1,7 @@
 // A Session runs the view with no terminal.
 import extra/tui { Frame }
 import ./archive
-import ./fixtures { board_of, east, locked, positions, rows_of, west }
+import ./fixtures { board_of, east, locked, positions, rows_of, ruling_of, west }
 import ./legend { Legend }
 import ./transcript
 import ./geometry { Point }
@@ -86,6 +86,14 @@ test "a lock needs a known cell that agrees" {
   expect type_keys(edit app, "\r").contains("No known cell agrees")
   expect type_keys(edit app, "h\r").contains("Slide it onto another scrap first.")
   expect app.board.groups().size == 2
+}
+
+test "Enter refuses the best match if that's ruled out, and names the two scraps" {
+  var board = board_of([("1", ".ab", 0, 0), ("1", ".", 0, 0), ("1", "abc", 1, 0)])
+  board.rule_out(ruling_of(2, 0, 1, 0))
+  var app = App.new(board, Legend.new())
+  expect type_keys(edit app, "\r").contains("C on A at 1, 0 is ruled out, so it can't be locked.")
+  expect app.board == board
 }
 
 test "a lock leaves out a stray scrap that lies under the group" {
