@@ -1,6 +1,7 @@
 // All that's kept between runs, how new scraps get into it, and its saved form.
 import json { Json }
-import ./board { Board, Coordinate, Piece }
+import ./board { Board, Coordinate, Piece, Ruling }
+import ./geometry { Point }
 import ./legend { Legend }
 import ./scrap { Scrap }
 import ./transcript { Transcript }
@@ -35,7 +36,7 @@ fn add_tile(edit known: Legend, entry: legend.Entry) {
   }
 }
 
-data Saved { tiles: List<SavedTile>, scraps: List<SavedScrap> }
+data Saved { tiles: List<SavedTile>, scraps: List<SavedScrap>, rulings: List<SavedRuling> = [] }
 data SavedTile { tile: Char, color: Text, name: Text }
 
 data SavedScrap {
@@ -47,6 +48,8 @@ data SavedScrap {
   group: u32,
   rows: List<Text>,
 }
+
+data SavedRuling { first: Text, second: Text, x: Coordinate, y: Coordinate }
 
 Saved is Json { is_saved = true }
 
@@ -68,7 +71,14 @@ pub fn Archive.encode(self) -> Text {
     rows: piece.scrap.lines(),
   })
 
-  json.pretty(json.encode(Saved { tiles, scraps })) + "\n"
+  rulings = @board.rulings.map(ruling => SavedRuling {
+    first: @board.pieces[ruling.first].scrap.name,
+    second: @board.pieces[ruling.second].scrap.name,
+    x: ruling.offset.x,
+    y: ruling.offset.y,
+  })
+
+  json.pretty(json.encode(Saved { tiles, scraps, rulings })) + "\n"
 }
 
 // The file may have been edited by hand, so it's held to the same rules as new scraps are.
@@ -84,9 +94,11 @@ pub fn decode(bytes: [u8]) -> Archive {
     pieces.push(restore_piece(each))
   }
 
-  restored = Board.of(pieces) catch scattered {
+  var restored = Board.of(pieces) catch scattered {
     fail Refusal { reason: "the scraps of group {scattered.group} don't hold together" }
   }
+
+  for each in saved.rulings { restore_ruling(edit restored, each) }
 
   Archive { board: restored, legend: known }
 }
@@ -108,4 +120,21 @@ fn restore_piece(saved: SavedScrap) -> Piece {
   }
 
   Piece { scrap: Frozen.of(restored), x: saved.x, y: saved.y, group: saved.group }
+}
+
+fn restore_ruling(edit restored: Board, saved: SavedRuling) {
+  (first, second) = (ruled_piece(restored, saved.first), ruled_piece(restored, saved.second))
+  if first == second {
+    fail Refusal { reason: "a ruling names {saved.first} twice" }
+  }
+
+  ruling = Ruling { first, second, offset: Point { x: saved.x, y: saved.y } }
+  restored.rule_out(ruling) catch _ {
+    fail Refusal { reason: "{restored.describe(ruling)} is both locked and ruled out" }
+  }
+}
+
+fn ruled_piece(restored: Board, name: Str) -> Size {
+  restored.pieces.find_where(piece => piece.scrap.name == name)
+    else fail Refusal { reason: "a ruling names {name}, which isn't a scrap" }
 }

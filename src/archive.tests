@@ -1,4 +1,4 @@
-import ./fixtures { board_of, locked }
+import ./fixtures { board_of, locked, ruling_of }
 
 const pier = "tile: ~ blue water\nscrap: Pier\nversion: 1\nsource: \"Ann\"\n~=\n?♣\n"
 
@@ -52,6 +52,34 @@ test "a damaged archive is refused" {
   expect refusal_of(text.replace(`"~="`, `"~"`)) == "Pier: the row is 2 wide, but the first is 1"
   expect refusal_of(text.replace("blue", "teal")) == "teal isn't a color"
   expect refusal_of(text.replace(`"~"`, `"?"`)) == "the tile water isn't valid"
+}
+
+fn ruled_archive() -> Archive {
+  var archive = Archive { board: locked([("1", "ab", 0, 0), ("1", "bc", 1, 0)]) }
+  archive.add(transcript.parse(pier))
+  archive.board.rule_out(ruling_of(2, 0, -4, 7))
+  archive.board.rule_out(ruling_of(0, 1, -9, 0))
+  archive
+}
+
+test "rulings read back in order, and outlast new scraps" {
+  var restored = decode(ruled_archive().encode())
+  restored.add(transcript.parse(pier.replace("Pier", "Dock")))
+  expect restored.board.rulings == [ruling_of(2, 0, -4, 7), ruling_of(0, 1, -9, 0)]
+}
+
+test "an archive from before there were rulings opens with none" {
+  scrap = `{"name":"A","version":"1","source":"","x":0,"y":0,"group":1,"rows":["ab"]}`
+  expect decode(`{"tiles":[],"scraps":[` + scrap + "]}").board == board_of([("1", "ab", 0, 0)])
+}
+
+test "an archive with a damaged ruling is refused" {
+  text = ruled_archive().encode()
+  expect refusal_of(text.replace(`"second": "B"`, `"second": "Z"`))
+    == "a ruling names Z, which isn't a scrap"
+  expect refusal_of(text.replace(`"second": "B"`, `"second": "A"`)) == "a ruling names A twice"
+  expect refusal_of(text.replace("-9", "-1")) == "A on B at -1, 0 is both locked and ruled out"
+  expect refusal_of(text.replace("-9", "-9000000000")).contains("rulings[1].x")
 }
 
 test "any scrap or tile that a file can give reads back" (label: Text, tiles: List<Char>) {
