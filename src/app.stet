@@ -171,6 +171,14 @@ pub fn App.accept(edit self, suggestions: Suggestions, locks: Bool) {
   }
 }
 
+// Closes the list too, since the fits have to be found and graded afresh.
+pub fn App.rule_out(edit self, suggestions: Suggestions) {
+  ruling = suggestions.fits[suggestions.chosen].ruling(@board, @piece().group)
+  @board.rule_out(ruling) catch _ { panic("a fit is between two groups") }
+  @mode = :arranging
+  @say("Ruled out {@board.describe(ruling)}.")
+}
+
 // Leaves the largest group where it is, and lays out the others below it.
 pub fn App.tidy(edit self) {
   others = @board.groups()[1..].map(members => @board.pieces[members[0]].group)

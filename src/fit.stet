@@ -1,6 +1,6 @@
 // Suggests where a group belongs, by scoring it against every other group at every offset.
 import cores
-import ./board { Board, is_rigid_motion }
+import ./board { Board, Ruling, is_rigid_motion }
 import ./cell { Reading }
 import ./geometry { Point, Rect }
 import ./grade { Grade }
@@ -80,6 +80,28 @@ pub fn Fit.apply(self, board: Board, group: Int) -> Board {
 
   placed.set_aside(in_the_way.keys())
   placed
+}
+
+// Returns the ruling against this fit. It names the pair of pieces that share the most cells, and
+// of equal pairs, the one with our earliest piece, and then with their earliest.
+pub fn Fit.ruling(self, board: Board, group: Int) -> Ruling {
+  theirs = board.members(board.pieces[@contact.piece].group)
+  pairs = board.members(group).map(first => {
+    (
+      first,
+      theirs.max_by(second => @shared_cells(board, first, second))
+        else panic("a group has a member"),
+    )
+  })
+
+  (first, second) =
+    pairs.max_by(((a, b)) => @shared_cells(board, a, b)) else panic("a group has a member")
+
+  Ruling { first, second, offset: board.offset(first, second).plus(@shift) }
+}
+
+fn Fit.shared_cells(self, board: Board, ours: Size, theirs: Size) -> Int {
+  board.pieces[ours].area().moved(@shift).shared_cells(board.pieces[theirs].area())
 }
 
 data Candidate { other: Size, shift: Point, score: Int, grade: Grade = :ungraded }

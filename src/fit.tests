@@ -181,6 +181,29 @@ test "whatever is ruled out, the fits are the plain model's" (
   expect_the_models_fits(board, board.pieces[0].group)
 }
 
+test "a fit's ruling names the plain model's pair, and rules out just that fit" (
+  first: Sketch,
+  rest: List<Sketch>,
+) {
+  board = board_from([first] + rest.first_items(6))
+  group = board.pieces[0].group
+  for fit in fits_for_first(board) {
+    ruling = fit.ruling(board, group)
+    other = board.pieces[fit.contact.piece].group
+    expect model.ruled_pair(board.pieces, group, other, fit.shift.x, fit.shift.y)
+      == (ruling.first, ruling.second)
+    expect model.breaks(board.pieces, ruling, group, other, fit.shift.x, fit.shift.y)
+  }
+}
+
+test "of equal pairs, a ruling names our earliest scrap first, and then theirs" {
+  var board =
+    board_of([("1", "abc", 0, 0), ("1", "cde", 2, 0), ("1", "cde", 2, 5), ("1", "abc", 0, 5)])
+  board.lock(board.pieces[0].group, board.pieces[1].group)
+  board.lock(board.pieces[2].group, board.pieces[3].group)
+  expect fits_for_first(board)[0].ruling(board, board.pieces[0].group) == ruling_of(0, 3, 0, 0)
+}
+
 // Makes one group of 30 rows, each seen by `depth` scraps, and then a loose scrap.
 fn deep_board(versions: Int, depth: Int) -> Board {
   row = "abcdefghijklmnopqrstuvwxyzABCDEFGHIJKLMNOPQRSTUVWXYZ0123456789"

@@ -23,6 +23,7 @@ pub fn press(edit app: App, key: Key, mods: Mods) -> Request? {
   app.message.clear()
   previous_focus = app.focus()
   was_sliding = replace(edit app.is_sliding, false)
+  rules_out = key is :char('n') and app.mode is :suggesting(_)
   match key {
     :char('o') => app.is_zoomed_out = not app.is_zoomed_out
     :char('e') => return :export
@@ -36,7 +37,7 @@ pub fn press(edit app: App, key: Key, mods: Mods) -> Request? {
   }
 
   app.follow(previous_focus)
-  none
+  if rules_out { :search } else { none }
 }
 
 // Every change to the board passes through here, so that it's whole and can be undone.
@@ -91,6 +92,7 @@ fn choose_fit(edit app: App, suggestions: Suggestions, key: Key, mods: Mods) {
   match key {
     :enter => app.accept(suggestions, locks: true)
     :char(' ') => app.accept(suggestions, locks: false)
+    :char('n') => app.rule_out(suggestions)
     else => {}
   }
 }

@@ -6,30 +6,32 @@ import ./legend { Legend }
 import ./model
 
 // Single keys, and the runs of keys that it takes to change a board from another mode.
-table Step       | keys: Str {
-  left           | "h"
-  right          | "l"
-  up             | "k"
-  down           | "j"
-  stride         | "L"
-  next           | "\t"
-  next_group     | "g"
-  enter          | "\r"
-  space          | " "
-  escape         | "\x1b"
-  suggest        | "f"
-  lock_best_fit  | "\x1bf\r"
-  lock_next_fit  | "\x1bfj\r"
-  place_last_fit | "\x1bfk "
-  unlock         | "u"
-  remove         | "X"
-  tidy           | "t"
-  inspect        | "i"
-  review         | "d"
-  version        | "v"
-  export         | "e"
-  undo           | "z"
-  redo           | "Z"
+table Step        | keys: Str {
+  left            | "h"
+  right           | "l"
+  up              | "k"
+  down            | "j"
+  stride          | "L"
+  next            | "\t"
+  next_group      | "g"
+  enter           | "\r"
+  space           | " "
+  escape          | "\x1b"
+  suggest         | "f"
+  lock_best_fit   | "\x1bf\r"
+  lock_next_fit   | "\x1bfj\r"
+  place_last_fit  | "\x1bfk "
+  rule_out_fit    | "\x1bfn"
+  place_ruled_out | "\x1bf fn\x1b"
+  unlock          | "u"
+  remove          | "X"
+  tidy            | "t"
+  inspect         | "i"
+  review          | "d"
+  version         | "v"
+  export          | "e"
+  undo            | "z"
+  redo            | "Z"
 }
 
 fn type_keys(edit app: App, typed: Str) {
@@ -53,6 +55,7 @@ fn expect_to_reopen(app: App) {
   expect reopened.pieces.map(piece => piece.scrap) == pieces.map(piece => piece.scrap)
   expect positions(reopened) == positions(app.board)
   expect model.grouping(reopened.pieces) == model.grouping(pieces)
+  expect reopened.rulings == app.board.rulings
 }
 
 // In a corner of the canvas, a slide, a fit or a tidy may be refused halfway.
@@ -78,6 +81,27 @@ test "whatever is typed, the archive opens again as it was" (
   for step in steps.first_items(40) {
     type_keys(edit app, step.keys)
     expect_to_reopen(app)
+  }
+}
+
+test "whatever is typed, nothing that's ruled out is suggested or locked" (
+  sketches: List<Sketch>,
+  steps: List<Step>,
+) {
+  var app = app_from(sketches, is_in_corner: false)
+  for step in steps.first_items(40) {
+    type_keys(edit app, step.keys)
+    pieces = app.board.pieces
+    for ruling in app.board.rulings {
+      (a, b) = (pieces[ruling.first], pieces[ruling.second])
+      expect a.group != b.group or (a.x - b.x, a.y - b.y) != (ruling.offset.x, ruling.offset.y)
+
+      :suggesting(suggestions) = app.mode else continue
+      for fit in suggestions.fits {
+        (ours, theirs) = (app.piece().group, pieces[fit.contact.piece].group)
+        expect not model.breaks(pieces, ruling, ours, theirs, fit.shift.x, fit.shift.y)
+      }
+    }
   }
 }
 

@@ -114,6 +114,27 @@ pub fn breaks(pieces: [Piece], ruling: Ruling, ours: Int, theirs: Int, x: Int, y
     and (a.0 - b.0, a.1 - b.1) == (ruling.offset.x, ruling.offset.y)
 }
 
+// Returns the two pieces that a ruling names, if our group would move right by x and down by y.
+pub fn ruled_pair(pieces: [Piece], ours: Int, theirs: Int, x: Int, y: Int) -> (Size, Size)? {
+  var best: (Size, Size)? = none, most = 0
+  for first, a in pieces {
+    for second, b in pieces {
+      if a.group != ours or b.group != theirs { continue }
+
+      var shared = 0
+      for row, cells in a.scrap.rows {
+        for column in 0..cells.size {
+          if covers(b, a.x + column + x, a.y + row + y) { shared += 1 }
+        }
+      }
+
+      if shared > most { (best, most) = ((first, second), shared) }
+    }
+  }
+
+  best
+}
+
 // Returns every fit of a group, in the order that they're listed in.
 pub fn offers(pieces: [Piece], rulings: [Ruling], group: Int) -> List<Offer> {
   seen = sightings(pieces)

@@ -56,7 +56,7 @@ pub fn show(edit app: App) -> keys.Request? {
 const key_guide: [(Str, Str)] = [
   ("arrows, hjkl", "slide the selected group, by five cells with Shift"),
   ("Tab, g", "select the next scrap (Shift-Tab: previous), or group"),
-  ("f", "suggest fits for the selected group"),
+  ("f, n", "suggest fits for the selected group, and rule one out"),
   ("Enter", "lock the group to the best match that it lies on"),
   ("u, X", "unlock the selected scrap, or remove it"),
   ("t", "tidy the canvas, so that no groups overlap"),
@@ -94,7 +94,7 @@ fn canvas_title(app: App) -> Text {
 
 table key_hints(mode: Mode) -> Str {
   :arranging     => "arrows slide  Tab next  f fits  Enter lock  e export  ? all keys  q quit"
-  :suggesting(_) => "up/down choose  Enter lock  Space place without locking  Esc back"
+  :suggesting(_) => "up/down choose  Enter lock  Space place without locking  n rule out  Esc back"
   :inspecting(_) => "arrows move  Enter select scrap  PgUp/PgDn scroll sources  Esc back"
   :reviewing(_)  => "up/down choose  Enter inspect  PgUp/PgDn scroll sources  Esc back"
 }

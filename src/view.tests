@@ -150,6 +150,31 @@ test "the list of fits says which are sure or likely" {
   expect listed(type_keys(edit app, "f")) == ["2850 D sure", "630 C likely", "6171 B 3!"]
 }
 
+test "n rules out a fit, which leaves its rival sure" {
+  var app = app_of_rows([west, west + west])
+  screen = type_keys(edit app, "f")
+  expect listed(screen) == ["2160 B", "2160 B"] and screen.contains("Offset 0, 0")
+  expect screen.contains("n rule out  Esc back")
+
+  regraded = type_keys(edit app, "n")
+  expect listed(regraded) == ["2160 B sure"] and regraded.contains("Offset 40, 0")
+  expect regraded.contains("Ruled out A on B at 0, 0.")
+  expect type_keys(edit app, "n").contains("Nothing fits it yet.") and app.mode is :arranging
+  expect positions(app.board) == [(0, 0), (0, 3)]
+}
+
+test "n rules out the chosen fit, and the list is filled again" {
+  var app = app_of_rows(List.filled(11, west))
+  expect listed(type_keys(edit app, "fjn")).map(line => line.char_list()[5])
+    == "BDEFGHIJK".char_list()
+}
+
+test "a ruling is a step for undo and redo" {
+  var app = app_of_rows([west, west])
+  expect listed(type_keys(edit app, "fnzf")) == ["2160 B sure"]
+  expect type_keys(edit app, "Zf").contains("Nothing fits it yet.")
+}
+
 test "Enter locks a fit, and Space only places it" {
   var app = three_strips()
   _ = type_keys(edit app, "f ")
@@ -277,7 +302,7 @@ test "a removed scrap comes back in its group" {
   expect app.board == disputed().board and app.rarity == disputed().rarity
 }
 
-const all_keys = "hjklHJKL\t\t\r\r\r fffguXtidvozZ\x1b\x1b".char_list()
+const all_keys = "hjklHJKL\t\t\r\r\r fffnguXtidvozZ\x1b\x1b".char_list()
 
 fn offsets(app: App) -> List<Point> {
   pieces = app.board.pieces
