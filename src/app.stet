@@ -14,7 +14,12 @@ const slack = Point { x: 4, y: 4 }
 
 pub const off_canvas_message = "That would go past the edge of the canvas."
 
-pub type Mode = arranging | suggesting(Suggestions) | inspecting(cursor: Point) | reviewing(Review)
+pub type Mode =
+  | arranging
+  | suggesting(Suggestions)
+  | inspecting(cursor: Point)
+  | reviewing(Review)
+  | listing_rulings(chosen: Size)
 
 // `preview` is the board as it would be with the chosen fit.
 pub data Suggestions { fits: List<Fit>, chosen: Size, preview: Board }
@@ -86,7 +91,7 @@ pub fn App.focus(self) -> Point? {
   if @board.pieces.is_empty() { return none }
 
   match @mode {
-    :arranging => @piece().area().center()
+    :arranging | :listing_rulings(_) => @piece().area().center()
     :inspecting(cursor) => cursor
     :reviewing(review) => review.dispute().point
     :suggesting(suggestions) => {
@@ -177,6 +182,18 @@ pub fn App.rule_out(edit self, suggestions: Suggestions) {
   @board.rule_out(ruling) catch _ { panic("a fit is between two groups") }
   @mode = :arranging
   @say("Ruled out {@board.describe(ruling)}.")
+}
+
+pub fn App.list_rulings(edit self) {
+  if @board.rulings.is_empty() { return @say("There are no rulings.") }
+  @mode = :listing_rulings(0)
+}
+
+pub fn App.take_back(edit self, chosen: Size) {
+  @say("Took back the ruling against {@board.describe(@board.rulings[chosen])}.")
+  @board.take_back(chosen)
+  left = @board.rulings.size
+  @mode = if left == 0 { :arranging } else { :listing_rulings(min(chosen, left - 1)) }
 }
 
 // Leaves the largest group where it is, and lays out the others below it.

@@ -198,6 +198,8 @@ pub fn Board.rule_out(edit self, ruling: Ruling) {
   @rulings.push(ruling)
 }
 
+pub fn Board.take_back(edit self, ruling_index: Size) { @rulings.remove(ruling_index) }
+
 // Returns a ruling in words, as in "Pier on Harbor at -3, 0".
 pub fn Board.describe(self, ruling: Ruling) -> Text {
   (first, second) = (@pieces[ruling.first].scrap, @pieces[ruling.second].scrap)

@@ -30,6 +30,7 @@ pub fn press(edit app: App, key: Key, mods: Mods) -> Request? {
     :char('?') => app.shows_help = true
     :char('z') => app.undo()
     :char('Z') => app.redo()
+    :char('r') if app.mode is :arranging => app.list_rulings()
     _ if app.board.pieces.is_empty() => {}
     :char('f') if app.mode is :arranging => return :search
     :char('v') => app.show_next_version()
@@ -64,6 +65,7 @@ fn press_in_mode(edit app: App, key: Key, mods: Mods) {
     :suggesting(suggestions) => choose_fit(edit app, suggestions, key, mods)
     :inspecting(cursor) => inspect(edit app, cursor, key, mods)
     :reviewing(review) => choose_dispute(edit app, review, key, mods)
+    :listing_rulings(chosen) => choose_ruling(edit app, chosen, key, mods)
   }
 }
 
@@ -109,6 +111,14 @@ fn choose_dispute(edit app: App, review: Review, key: Key, mods: Mods) {
   }
 
   if key is :enter | :char('i') { app.inspect() }
+}
+
+fn choose_ruling(edit app: App, chosen: Size, key: Key, mods: Mods) {
+  if list_step(key, mods) is some(step) {
+    app.mode = :listing_rulings((chosen + step).floor_mod(app.board.rulings.size))
+  }
+
+  if key is :enter { app.take_back(chosen) }
 }
 
 fn list_step(key: Key, mods: Mods) -> Int? {

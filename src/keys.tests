@@ -23,6 +23,8 @@ table Step        | keys: Str {
   place_last_fit  | "\x1bfk "
   rule_out_fit    | "\x1bfn"
   place_ruled_out | "\x1bf fn\x1b"
+  list_rulings    | "r"
+  take_back       | "\x1brk\r"
   unlock          | "u"
   remove          | "X"
   tidy            | "t"

@@ -2,6 +2,7 @@
 import extra/term_ui as ui
 import extra/tui { Run, Style }
 import ./app { App, Review, Suggestions }
+import ./board { Board }
 import ./canvas
 import ./cell { Reading }
 import ./fit { Fit }
@@ -25,6 +26,7 @@ pub fn show(app: App) {
       dispute = review.dispute()
       show_sources(app, dispute.point, dispute.readings)
     }
+    :listing_rulings(chosen) => ruling_list(app.board, chosen)
   }
 }
 
@@ -83,6 +85,17 @@ fn fit_list(app: App, suggestions: Suggestions) {
     ui.label("On {target.scrap.name}")
     ui.label("Offset {offset.x}, {offset.y}")
     show_tally(app, contact.tally)
+  })
+}
+
+fn ruling_list(board: Board, chosen: Size) {
+  ui.panel("Ruling {chosen + 1} of {board.rulings.size}", height: :fill, () => {
+    _ = ui.list("rulings", board.rulings.size, chosen, index => ui.row(gap: 1, () => {
+      ui.label("{index + 1}.")
+
+      // Two names are often wider than the panel, so this wraps.
+      ui.text(board.describe(board.rulings[index]), width: :fill)
+    }))
   })
 }
 

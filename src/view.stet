@@ -57,13 +57,13 @@ const key_guide: [(Str, Str)] = [
   ("arrows, hjkl", "slide the selected group, by five cells with Shift"),
   ("Tab, g", "select the next scrap (Shift-Tab: previous), or group"),
   ("f, n", "suggest fits for the selected group, and rule one out"),
+  ("r", "list the rulings, and take one back"),
   ("Enter", "lock the group to the best match that it lies on"),
   ("u, X", "unlock the selected scrap, or remove it"),
   ("t", "tidy the canvas, so that no groups overlap"),
   ("i", "inspect cells, and see their sources"),
   ("d", "walk through the record of disagreements"),
-  ("v", "show one game version at a time"),
-  ("o", "zoom out or back in"),
+  ("v, o", "show one game version at a time, or zoom out and back in"),
   ("z, Z", "undo, redo"),
   ("e", "export map.txt and sources.jsonl"),
   ("q", "quit. The work is saved as you go"),
@@ -93,8 +93,9 @@ fn canvas_title(app: App) -> Text {
 }
 
 table key_hints(mode: Mode) -> Str {
-  :arranging     => "arrows slide  Tab next  f fits  Enter lock  e export  ? all keys  q quit"
-  :suggesting(_) => "up/down choose  Enter lock  Space place without locking  n rule out  Esc back"
-  :inspecting(_) => "arrows move  Enter select scrap  PgUp/PgDn scroll sources  Esc back"
-  :reviewing(_)  => "up/down choose  Enter inspect  PgUp/PgDn scroll sources  Esc back"
+  :arranging          => "arrows slide  Tab next  f fits  r rulings  Enter lock  e export  ? keys  q quit"
+  :suggesting(_)      => "up/down choose  Enter lock  Space place without locking  n rule out  Esc back"
+  :inspecting(_)      => "arrows move  Enter select scrap  PgUp/PgDn scroll sources  Esc back"
+  :reviewing(_)       => "up/down choose  Enter inspect  PgUp/PgDn scroll sources  Esc back"
+  :listing_rulings(_) => "up/down choose  Enter take back  Esc back"
 }

@@ -1,7 +1,8 @@
 // A Session runs the view with no terminal.
 import extra/tui { Frame }
 import ./archive
-import ./fixtures { board_of, east, locked, positions, rows_of, ruling_of, west }
+import ./board { Board }
+import ./fixtures { board_of, east, locked, positions, rows_of, ruling_of, scrap_of, west }
 import ./legend { Legend }
 import ./transcript
 import ./geometry { Point }
@@ -175,6 +176,38 @@ test "a ruling is a step for undo and redo" {
   expect type_keys(edit app, "Zf").contains("Nothing fits it yet.")
 }
 
+test "r lists the rulings, oldest first, and Enter takes the chosen one back" {
+  var app = app_of_rows([west, west + west, west])
+  _ = type_keys(edit app, "fjjnnn")
+  all_three: List<Text> = ["1. A on B at 40, 0", "2. A on B at 0, 0", "3. A on C at 0, 0"]
+  expect listed(type_keys(edit app, "r")) == all_three
+  expect listed(type_keys(edit app, "j\r")) == ["1. A on B at 40, 0", "2. A on C at 0, 0"]
+  expect type_keys(edit app, "\r").contains("Took back the ruling against A on C at 0, 0.")
+  expect type_keys(edit app, "\r").contains("3 scraps") and app.mode is :arranging
+  expect type_keys(edit app, "r").contains("There are no rulings.") and app.mode is :arranging
+  expect listed(type_keys(edit app, "zzzr")) == all_three
+  expect type_keys(edit app, "\x1b").contains("3 scraps") and app.board.rulings.size == 3
+}
+
+test "a ruling shows both names and the offset, even if the names are long" {
+  var board = Board.new()
+  board.add(
+    ["The old pier at low tide", "Harbor from the lighthouse"].map(
+      name => scrap_of(name, "1", "ab")
+    )
+  )
+  var app = App.new(board, Legend.new())
+  expect listed(type_keys(edit app, "fnr")).join(" ")
+    == "1. The old pier at low tide on Harbor from the lighthouse at 0, 0"
+}
+
+test "removing a scrap drops its rulings, and undoing that brings them back" {
+  var app = app_of_rows([west, west, west])
+  expect type_keys(edit app, "fn\r\tXr").contains("There are no rulings.")
+  expect listed(type_keys(edit app, "zr")) == ["1. A on B at 0, 0"]
+  expect type_keys(edit app, "\x1bXXXr").contains("There are no rulings.")
+}
+
 test "Enter locks a fit, and Space only places it" {
   var app = three_strips()
   _ = type_keys(edit app, "f ")
@@ -302,7 +335,7 @@ test "a removed scrap comes back in its group" {
   expect app.board == disputed().board and app.rarity == disputed().rarity
 }
 
-const all_keys = "hjklHJKL\t\t\r\r\r fffnguXtidvozZ\x1b\x1b".char_list()
+const all_keys = "hjklHJKL\t\t\r\r\r fffnrguXtidvozZ\x1b\x1b".char_list()
 
 fn offsets(app: App) -> List<Point> {
   pieces = app.board.pieces
@@ -355,7 +388,7 @@ test "any key closes the help, and does nothing else" {
 test "every mode can be drawn on a tiny terminal" {
   size = each((1, 1), (20, 5), (35, 3))
   var app = disputed(), session = ui.Session.new(size)
-  session.send_keys(each("", "uf", "i", "d", "?", "o"))
+  session.send_keys(each("", "uf", "ufn\x1br", "i", "d", "?", "o"))
   frame = render(edit session, edit app)
   expect (frame.columns, frame.rows) == size
 }
