@@ -20,9 +20,13 @@ pub type Mode =
   | inspecting(cursor: Point)
   | reviewing(Review)
   | listing_rulings(chosen: Size)
+  | assembling(Assembly)
 
 // `preview` is the board as it would be with the chosen fit.
 pub data Suggestions { fits: List<Fit>, chosen: Size, preview: Board }
+
+// A run of `a`. `outcome` is what it will end by saying, once it has nothing left to lock.
+pub data Assembly { locks: Size = 0, outcome: Text? = none, is_pausing: Bool = false }
 
 pub data Review { disputes: Frozen<List<Dispute>>, chosen: Size }
 
@@ -91,7 +95,7 @@ pub fn App.focus(self) -> Point? {
   if @board.pieces.is_empty() { return none }
 
   match @mode {
-    :arranging | :listing_rulings(_) => @piece().area().center()
+    :arranging | :listing_rulings(_) | :assembling(_) => @piece().area().center()
     :inspecting(cursor) => cursor
     :reviewing(review) => review.dispute().point
     :suggesting(suggestions) => {
@@ -168,13 +172,54 @@ pub fn App.preview(edit self, take fits: List<Fit>, chosen: Size) {
 }
 
 pub fn App.accept(edit self, suggestions: Suggestions, locks: Bool) {
-  chosen = suggestions.fits[suggestions.chosen]
-  @board = chosen.apply(@board, @piece().group)
+  @take_fit(suggestions.fits[suggestions.chosen], locks)
   @mode = :arranging
+}
+
+fn App.take_fit(edit self, chosen: Fit, locks: Bool) {
+  @board = chosen.apply(@board, @piece().group)
   if locks {
     @lock_to(chosen.contact) catch RuledOut { .. } { panic("a fit isn't ruled out") }
   }
 }
+
+pub fn App.start_assembly(edit self) { @show_assembly(Assembly {}) }
+
+// Makes one search of a run, and locks the first fit if it's sure. A run ends one step after its
+// last search, so that the keys which were typed during that search still do nothing.
+pub fn App.assemble(edit self, run: Assembly) {
+  if run.outcome is not none { return @stop_assembly(run) }
+
+  fits = fit.suggest(@board, @piece().group, @rarity)
+  if fits.is_empty() or fits[0].grade is not :sure {
+    outcome = if run.locks == 0 { "No fit is sure." } else { run.summary() }
+    return @show_assembly(Assembly { locks: run.locks, outcome })
+  }
+
+  before = @snapshot()
+  previous_focus = @focus()
+  @take_fit(fits[0], locks: true) catch OffCanvas {} {
+    outcome = "{run.summary()} {off_canvas_message}"
+    return @show_assembly(Assembly { locks: run.locks, outcome })
+  }
+
+  // The whole run is undone in one step.
+  if run.locks == 0 { @history.record(before) }
+  @show_assembly(Assembly { locks: run.locks + 1 })
+  @follow(previous_focus)
+}
+
+fn App.show_assembly(edit self, take run: Assembly) {
+  @say("Assembling: {run.locks.with_noun("lock", "locks")} so far")
+  @mode = :assembling(run)
+}
+
+pub fn App.stop_assembly(edit self, run: Assembly) {
+  @say(run.outcome else run.summary())
+  @mode = :arranging
+}
+
+fn Assembly.summary(self) -> Text { "Locked {@locks.with_noun("fit", "fits")}." }
 
 // Closes the list too, since the fits have to be found and graded afresh.
 pub fn App.rule_out(edit self, suggestions: Suggestions) {

@@ -1,6 +1,6 @@
 // What each key does.
 import extra/tui { Key, Mods }
-import ./app { App, Review, Suggestions, off_canvas_message }
+import ./app { App, Assembly, Review, Suggestions, off_canvas_message }
 import ./board { OffCanvas, keeps_locks, keeps_offsets }
 import ./geometry { Point }
 
@@ -8,7 +8,7 @@ import ./geometry { Point }
 const stride = 5
 
 // What a key asks for that ends the program or holds it up, so the work has to be saved first.
-pub type Request = quit | export | search | suspend
+pub type Request = quit | export | search | assemble(Assembly) | suspend
 
 pub fn press(edit app: App, key: Key, mods: Mods) -> Request? {
   // In any mode, no key but remove, undo and redo loses a scrap or bends a group.
@@ -18,6 +18,11 @@ pub fn press(edit app: App, key: Key, mods: Mods) -> Request? {
   claim key is :char('u' | 'X' | 'z' | 'Z') or keeps_locks(old app.board.pieces, app.board.pieces)
 
   if replace(edit app.shows_help, false) { return none }
+  if copy app.mode is :assembling(run) {
+    if key is :escape | :char('q') { app.stop_assembly(run) }
+    if key != :char('q') { return none }
+  }
+
   if key == :char('q') { return :quit }
 
   app.message.clear()
@@ -66,6 +71,7 @@ fn press_in_mode(edit app: App, key: Key, mods: Mods) {
     :inspecting(cursor) => inspect(edit app, cursor, key, mods)
     :reviewing(review) => choose_dispute(edit app, review, key, mods)
     :listing_rulings(chosen) => choose_ruling(edit app, chosen, key, mods)
+    :assembling(_) => panic("a run's keys don't get this far")
   }
 }
 
@@ -78,6 +84,7 @@ fn arrange(edit app: App, key: Key, mods: Mods) {
     :char('t') => app.tidy()
     :char('i') => app.inspect()
     :char('d') => app.review()
+    :char('a') => app.start_assembly()
     :enter => app.lock()
     :char('u') => app.unlock()
     :char('X') => app.remove()

@@ -1,7 +1,7 @@
 // These tests press the keys with no screen, so they can afford long sessions on many boards.
 import ./archive
 import ./board { Board }
-import ./fixtures { Sketch, board_of, positions, sound_board_from }
+import ./fixtures { Sketch, Strip, board_from_strips, board_of, positions, sound_board_from, west }
 import ./legend { Legend }
 import ./model
 
@@ -25,6 +25,7 @@ table Step        | keys: Str {
   place_ruled_out | "\x1bf fn\x1b"
   list_rulings    | "r"
   take_back       | "\x1brk\r"
+  assemble        | "a"
   unlock          | "u"
   remove          | "X"
   tidy            | "t"
@@ -46,6 +47,7 @@ fn type_keys(edit app: App, typed: Str) {
     }
 
     if press(edit app, key, :plain) is :search { app.suggest() }
+    while copy app.mode is :assembling(run) { app.assemble(run) }
   }
 }
 
@@ -169,4 +171,43 @@ test "a tidy that runs off the canvas halfway changes nothing" {
   var app = App.new(board_of(layout), Legend.new())
   type_keys(edit app, "t")
   expect app.board == board_of(layout) and app.message.contains("past the edge")
+}
+
+test "a does what f and Enter would, for as long as the plain model's first fit is sure" (
+  first: Strip,
+  rest: List<Strip>,
+  preparation: List<Step>,
+) {
+  var app = App.new(board_from_strips([first] + rest.first_items(4)), Legend.new())
+  type_keys(edit app, preparation.first_items(3).map(step => step.keys).join("") + "\x1b")
+  if app.board.pieces.is_empty() { return }
+
+  start = copy app.board
+  var by_hand = copy app, locks = 0
+  loop {
+    offers = model.offers(by_hand.board.pieces, by_hand.board.rulings, by_hand.piece().group)
+    if offers.is_empty() or offers[0].grade != "sure" { break }
+    type_keys(edit by_hand, "f\r")
+    locks += 1
+  }
+
+  type_keys(edit app, "a")
+  expect app.board == by_hand.board
+  expect_to_reopen(app)
+  if locks == 0 {
+    expect app.message == "No fit is sure." and app.history == by_hand.history
+  } else {
+    expect app.message == if locks == 1 { "Locked 1 fit." } else { "Locked {locks} fits." }
+    type_keys(edit app, "z")
+    expect app.board == start
+  }
+}
+
+test "a run stops at a fit that would go past the edge, and keeps its locks" {
+  row = "1" + west + "2"
+  board = board_of([("1", row, 0, 0), ("1", row, 1_000_000_000, 0), ("1", west, 0, 9)])
+  var app = App.new(board, Legend.new())
+  type_keys(edit app, "a")
+  expect app.board.groups() == [[0, 1], [2]]
+  expect app.message == "Locked 1 fit. That would go past the edge of the canvas."
 }

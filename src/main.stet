@@ -80,6 +80,7 @@ fn Session.show(edit self, path: Path) {
       :quit => if not @has_changes() { ui.quit() }
       :export => @export(path)
       :search => @app.suggest()
+      :assemble(run) => @app.assemble(run)
       :suspend => {}  // The library does that.
     }
   }

@@ -1,5 +1,6 @@
 // These tests run the real main on a simulated machine.
 import extra/tui
+import ./fixtures { west }
 import server/scenarios {
   CommandResult, HostProcess, becomes_true, read_file, run_command, set_disk_fault, start_command,
   write_file,
@@ -60,6 +61,67 @@ test "the archive opens as it was left, and the same file adds nothing" with sce
     expect_on_reopening("2 scraps in 1 group")
     quit(open("world scraps.txt"))
     expect read_file("world/archive.json") == saved
+  })
+}
+
+// Opens a new archive of scraps that are all alike, named A, B and so on.
+fn open_copies(count: Int) -> HostProcess {
+  copies = List.filled_by(count, index => "scrap: {Char(u8('A' + index))}\nversion: 1\n{west}\n")
+  write_file("copies.txt", copies.join(""))
+  open("world copies.txt")
+}
+
+test "a ruling holds as its groups grow, and after reopening, until it's taken back"
+    with scenarios {
+  with_machine(() => {
+    first = open_copies(3)
+    press(first, "f", "On B")
+    press(first, "n", "On C")
+    press(first, "\x1ba", "Locked 1 fit.")
+    for _ in 0..3 {
+      press(first, "f", "Nothing fits it yet.")
+      press(first, "\tt", "No groups overlap now.")
+    }
+
+    quit(first)
+    process = open("world")
+    for _ in 0..3 {
+      press(process, "f", "Nothing fits it yet.")
+      press(process, "\tt", "No groups overlap now.")
+    }
+
+    press(process, "\tkkk\r", "A on B at 0, 0 is ruled out")
+    press(process, "r", "Ruling 1 of 1")
+    expect screen(process).contains("1. A on B at 0, 0")
+    press(process, "\rf", " sure")
+    quit(process)
+  })
+}
+
+test "a run that's stopped makes no more locks, and saves those that it made" with scenarios {
+  with_machine(() => {
+    process = open_copies(9)
+    process.type_text("a")
+
+    // `press` looks too seldom to see each count.
+    for _ in 0..1000 {
+      if not screen(process).contains("2 locks so far") { scenarios.wait(2ms) }
+    }
+
+    match each("\x1b", "q", "\x03") {
+      "\x1b" => {
+        press(process, "\x1b", "Locked 2 fits.")
+        scenarios.wait(1s)
+        quit(process)
+      }
+      "q" => quit(process)
+      else => {
+        process.type_text("\x03")
+        expect process.wait_for_exit(2s) == 130
+      }
+    }
+
+    expect_on_reopening("9 scraps in 7 groups")
   })
 }
 

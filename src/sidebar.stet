@@ -15,7 +15,7 @@ const muted = Style { dim: true }
 
 pub fn show(app: App) {
   match app.mode {
-    :arranging => {
+    :arranging | :assembling(_) => {
       scrap_list(app)
       selection(app)
     }

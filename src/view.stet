@@ -1,20 +1,27 @@
 // What the screen shows: the canvas, a sidebar, the last message and the main keys.
 import extra/term_ui as ui
 import extra/tui { Run, Style }
-import ./app { App, Mode }
+import ./app { App, Assembly, Mode }
 import ./canvas
 import ./keys
 import ./sidebar
 
 const sidebar_width = 32
 
-// Draws the screen, and returns what a key asked for, if anything.
+// A run reads keys for this long between searches. It takes 50 ms to tell Esc from the start of an
+// arrow key, so with a shorter pause, another search would start first.
+const assembly_pause = 75ms
+
+// Draws the screen, and returns what a key or a run of `a` asked for, if anything.
 pub fn show(edit app: App) -> keys.Request? {
   var request: keys.Request? = none
   ui.intercept_keys(event => {
     :key(key, mods) = event else return false
 
-    if key == :char('z') and mods == :ctrl { request = :suspend }
+    if key == :char('z') and mods == :ctrl {
+      if app.mode is :assembling(_) { return true }
+      request = :suspend
+    }
 
     // The library looks after Ctrl-C, Ctrl-L and Ctrl-Z, and scrolls a long list of sources.
     scrolls = key is :page_up | :page_down and not app.shows_help
@@ -22,6 +29,8 @@ pub fn show(edit app: App) -> keys.Request? {
     request = keys.press(edit app, key, mods)
     true
   })
+
+  if due_assembly(edit app) is some(run) { request = :assemble(run) }
 
   if app.shows_help {
     help()
@@ -53,10 +62,24 @@ pub fn show(edit app: App) -> keys.Request? {
   request
 }
 
+// Returns the run that's under way, if it's time for its next step.
+fn due_assembly(edit app: App) -> Assembly? {
+  :assembling(run) = copy app.mode else return none
+  if run.is_pausing {
+    return if ui.after("pause", assembly_pause) { run } else { none }
+  }
+
+  // A timer counts from the start of the event that sets it, so a search would use up the pause.
+  // It's set by an event of its own.
+  if ui.after("searched", 1ms) { app.mode = :assembling(Assembly { ..run, is_pausing: true }) }
+  none
+}
+
 const key_guide: [(Str, Str)] = [
   ("arrows, hjkl", "slide the selected group, by five cells with Shift"),
   ("Tab, g", "select the next scrap (Shift-Tab: previous), or group"),
   ("f, n", "suggest fits for the selected group, and rule one out"),
+  ("a", "assemble: lock the group's sure fits, until none is left"),
   ("r", "list the rulings, and take one back"),
   ("Enter", "lock the group to the best match that it lies on"),
   ("u, X", "unlock the selected scrap, or remove it"),
@@ -93,9 +116,10 @@ fn canvas_title(app: App) -> Text {
 }
 
 table key_hints(mode: Mode) -> Str {
-  :arranging          => "arrows slide  Tab next  f fits  r rulings  Enter lock  e export  ? keys  q quit"
+  :arranging          => "Tab next  f fits  a assemble  r rulings  Enter lock  e export  ? keys  q quit"
   :suggesting(_)      => "up/down choose  Enter lock  Space place without locking  n rule out  Esc back"
   :inspecting(_)      => "arrows move  Enter select scrap  PgUp/PgDn scroll sources  Esc back"
   :reviewing(_)       => "up/down choose  Enter inspect  PgUp/PgDn scroll sources  Esc back"
   :listing_rulings(_) => "up/down choose  Enter take back  Esc back"
+  :assembling(_)      => "Esc stop  q stop and quit"
 }
