@@ -26,7 +26,8 @@ pub type Mode =
 pub data Suggestions { fits: List<Fit>, chosen: Size, preview: Board }
 
 // A run of `a`. `outcome` is what it will end by saying, once it has nothing left to lock.
-pub data Assembly { locks: Size = 0, outcome: Text? = none, is_pausing: Bool = false }
+// `beats` measures the pause since its last search.
+pub data Assembly { locks: Size = 0, outcome: Text? = none, beats: Size = 0 }
 
 pub data Review { disputes: Frozen<List<Dispute>>, chosen: Size }
 

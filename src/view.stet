@@ -8,9 +8,11 @@ import ./sidebar
 
 const sidebar_width = 32
 
-// A run reads keys for this long between searches. It takes 50 ms to tell Esc from the start of an
-// arrow key, so with a shorter pause, another search would start first.
-const assembly_pause = 75ms
+// A run pauses between searches, since it takes 50 ms to tell Esc from the start of an arrow key.
+// The pause is several timers in a row. A timer counts from the start of the event that set it, so
+// the search can use up one of them, and the keys that were typed meanwhile another.
+const beat = 20ms
+const beats_per_pause = 5
 
 // Draws the screen, and returns what a key or a run of `a` asked for, if anything.
 pub fn show(edit app: App) -> keys.Request? {
@@ -65,13 +67,10 @@ pub fn show(edit app: App) -> keys.Request? {
 // Returns the run that's under way, if it's time for its next step.
 fn due_assembly(edit app: App) -> Assembly? {
   :assembling(run) = copy app.mode else return none
-  if run.is_pausing {
-    return if ui.after("pause", assembly_pause) { run } else { none }
-  }
+  if not ui.after("beat {run.beats}", beat) { return none }
+  if run.beats + 1 == beats_per_pause { return run }
 
-  // A timer counts from the start of the event that sets it, so a search would use up the pause.
-  // It's set by an event of its own.
-  if ui.after("searched", 1ms) { app.mode = :assembling(Assembly { ..run, is_pausing: true }) }
+  app.mode = :assembling(Assembly { ..run, beats: run.beats + 1 })
   none
 }
 

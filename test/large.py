@@ -51,19 +51,32 @@ if child == 0:
     os.execv(os.environ["PROGRAM"], ["lostmap", "world"])
 
 
-def press(keys, expected):
+def press(keys, expected, redraw=b"\x0c"):
     start, output = time.monotonic(), b""
-    os.write(terminal, keys.encode() + b"\x0c")  # Ctrl-L redraws the cells that haven't changed too.
+    os.write(terminal, keys.encode() + redraw)  # Ctrl-L redraws the cells that haven't changed too.
     while expected.replace(" ", "").encode() not in re.sub(rb"\x1b\[[0-9;?]*[A-Za-z]| ", b"", output):
         assert select.select([terminal], [], [], 60)[0], f"{keys!r} didn't show {expected!r}"
         output += os.read(terminal, 1 << 16)
     print(f"{keys[:12]!r:20} {time.monotonic() - start:.2f} s")
+    return output
 
 
 press("", "quit")
 press("gf", "This fit")  # a loose scrap against the rest
 press("\x1bv", "Version 1.0 only")
 press("vv\x1b[Zf", "This fit")  # the large group against all the loose scraps
+press("n", "Ruled out")
+press("\x1br", "Ruling 1 of 1")
+press("\r", "Took back")
+
+# Keys that are typed during a search do nothing, and Esc ends the run with that search. It's sent
+# with no key behind it, since the program then has to wait to tell it from an arrow.
+press("a", "0 locks so far")
+time.sleep(0.2)
+press("X" * 200 + "\x1b", "rulings", redraw=b"")
+locks = int(re.search(rb"Locked (\d+) fit", press("", "q quit"))[1])
+assert locks <= 1, locks
+press("z" * locks + "f", "This fit")
 press("\r", "Locked to")
 press("j" * 50 + "z", "Undone")
 press("u", "Unlocked")
