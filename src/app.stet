@@ -1,6 +1,6 @@
 // The state of the interface, and what the archivist can do to it. There are no ports here.
 import ./archive { Archive }
-import ./board { Board, OffCanvas, Piece, RuledOut }
+import ./board { Board, OffCanvas, Piece, RuledOut, keeps_locks, keeps_offsets }
 import ./fit { Fit }
 import ./geometry { Point }
 import ./history { History, Snapshot }
@@ -189,6 +189,27 @@ pub fn App.start_assembly(edit self) { @show_assembly(Assembly {}) }
 // Makes one search of a run, and locks the first fit if it's sure. A run ends one step after its
 // last search, so that the keys which were typed during that search still do nothing.
 pub fn App.assemble(edit self, run: Assembly) {
+  // No group is bent or split, and no ruling is lost.
+  claim keeps_offsets(old @board.pieces, @board.pieces)
+  claim keeps_locks(old @board.pieces, @board.pieces)
+  claim @board.rulings == old @board.rulings
+
+  // The board changes only by a fit that a search of this very board has put first, and called
+  // sure.
+  claim @board == old @board or App.take_fit called
+  claim App.take_fit.calls.size <= 1
+  claim before App.take_fit(app, chosen, _) {
+    identical(app.board, old @board)
+      and app.selected == old @selected
+      and chosen.grade is :sure
+      and any fit.suggest(board, group, rarity) returned fits {
+        identical(board, app.board)
+          and app.board.pieces.get(app.selected)?.group == group
+          and identical(rarity, app.rarity)
+          and fits.first() == chosen
+      }
+  }
+
   if run.outcome is not none { return @stop_assembly(run) }
 
   fits = fit.suggest(@board, @piece().group, @rarity)

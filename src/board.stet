@@ -22,6 +22,44 @@ pub data Ruling { first: Size, second: Size, offset: Point }
 
 // A piece is known by its index here. The oldest ruling comes first.
 pub type Board { pub readonly pieces: List<Piece> = [], pub readonly rulings: List<Ruling> = [] }
+  // No two scraps are locked at an offset that's ruled out.
+  claim every ruling in @rulings { is_kept(@pieces, ruling) }
+
+spec fn is_kept(pieces: [Piece], ruling: Ruling) -> Bool {
+  first = pieces.get(ruling.first) else return false
+  second = pieces.get(ruling.second) else return false
+  first.group != second.group
+    or first.x - second.x != ruling.offset.x
+    or first.y - second.y != ruling.offset.y
+}
+
+// Moving a group by this shift would put one of its scraps and one of the other group's at an
+// offset that's ruled out, whichever of the two the ruling names first.
+pub spec fn is_ruled_out(board: Board, group: Int, other: Int, shift: Point) -> Bool {
+  any ruling in board.rulings {
+    goes_against(board.pieces, ruling, group, other, shift.x, shift.y)
+  }
+}
+
+spec fn goes_against(
+  pieces: [Piece],
+  ruling: Ruling,
+  group: Int,
+  other: Int,
+  x: Int,
+  y: Int,
+) -> Bool {
+  a = pieces.get(ruling.first) else return false
+  b = pieces.get(ruling.second) else return false
+  if a.group == group and b.group == other {
+    (a.x + x) - b.x == ruling.offset.x and (a.y + y) - b.y == ruling.offset.y
+  } else {
+    a.group == other
+      and b.group == group
+      and a.x - (b.x + x) == ruling.offset.x
+      and a.y - (b.y + y) == ruling.offset.y
+  }
+}
 
 pub data OffCanvas {}
 
@@ -138,6 +176,7 @@ fn stays_on_canvas(piece: Piece, shift: Point) -> Bool {
 
 // Moves these groups to free space below the rest.
 pub fn Board.set_aside(edit self, groups: [Int]) {
+  claim @rulings == old @rulings
   claim is_rigid_motion(old @pieces, @pieces)
   claim every i, before in old @pieces { groups.has(before.group) or @pieces[i] == before }
 
@@ -153,6 +192,7 @@ pub data RuledOut { ruling: Ruling }
 // Makes two groups one, where they lie, unless that's ruled out.
 pub fn Board.lock(edit self, group: Int, other: Int) {
   claim is_regrouping(old @pieces, @pieces)
+  claim fails == is_ruled_out(old self, other, group, Point { x: 0, y: 0 })
   claim if fails { identical(self, old self) }
   claim if succeeds {
     every i, before in old @pieces {
@@ -171,6 +211,8 @@ pub fn Board.lock(edit self, group: Int, other: Int) {
 
 // Returns the shifts of one group that are ruled out as fits with another.
 pub fn Board.ruled_out_shifts(self, group: Int, other: Int) -> List<Point> {
+  claim every shift: Point { result.has(shift) == is_ruled_out(self, group, other, shift) }
+
   @rulings.filter_map(ruling => @shift_against(ruling, group, other))
 }
 
@@ -190,6 +232,8 @@ pub fn Board.offset(self, first: Size, second: Size) -> Point {
 pub data AlreadyLocked {}
 
 pub fn Board.rule_out(edit self, ruling: Ruling) {
+  claim @rulings == if succeeds { old @rulings + [ruling] } else { old @rulings }
+
   Ruling { first, second, offset } = ruling
   if @pieces[first].group == @pieces[second].group and @offset(first, second) == offset {
     fail AlreadyLocked {}
@@ -198,7 +242,13 @@ pub fn Board.rule_out(edit self, ruling: Ruling) {
   @rulings.push(ruling)
 }
 
-pub fn Board.take_back(edit self, ruling_index: Size) { @rulings.remove(ruling_index) }
+pub fn Board.take_back(edit self, ruling_index: Size) {
+  require ruling_index < @rulings.size
+
+  claim @rulings == (old @rulings).without(ruling_index)
+
+  @rulings.remove(ruling_index)
+}
 
 // Returns a ruling in words, as in "Pier on Harbor at -3, 0".
 pub fn Board.describe(self, ruling: Ruling) -> Text {
@@ -310,6 +360,15 @@ pub fn Board.remove(edit self, index: Size) {
 
   // Only that scrap goes, and the others stay where they are.
   claim is_regrouping((old @pieces).without(index), @pieces)
+
+  // So do the rulings that don't name it.
+  claim every before in old @rulings {
+    before.first == index or before.second == index or any ruling in @rulings {
+      @pieces[ruling.first].scrap == (old @pieces)[before.first].scrap
+        and @pieces[ruling.second].scrap == (old @pieces)[before.second].scrap
+        and ruling.offset == before.offset
+    }
+  }
 
   @unlock(index)
   @pieces.remove(index)

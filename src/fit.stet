@@ -1,6 +1,6 @@
 // Suggests where a group belongs, by scoring it against every other group at every offset.
 import cores
-import ./board { Board, Ruling, is_rigid_motion }
+import ./board { Board, Ruling, is_rigid_motion, is_ruled_out }
 import ./cell { Reading }
 import ./geometry { Point, Rect }
 import ./grade { Grade }
@@ -15,6 +15,11 @@ pub data Fit { shift: Point, contact: Contact, grade: Grade }
 // Returns the best fits, by grade, then by score, and then by the other group's earliest scrap.
 // A fit scores above 0, and isn't ruled out.
 pub fn suggest(board: Board, group: Int, rarity: Rarity) -> List<Fit> {
+  claim every fit in result {
+    board.pieces.get(fit.contact.piece) is some(target)
+      and not is_ruled_out(board, group, target.group, fit.shift)
+  }
+
   ours = board.members(group)
   others = board.groups().filter(members => board.pieces[members[0]].group != group)
   var our_kinds = Kinds {}, their_kinds = Kinds {}
@@ -25,18 +30,19 @@ pub fn suggest(board: Board, group: Int, rarity: Rarity) -> List<Fit> {
   worths = cores.map(our_kinds.readings, kind => their_kinds.worths_against(kind, rarity))
   found = cores.map(List.filled_by(sheets.size, other => other), other => {
     ruled_out = board.ruled_out_shifts(group, board.pieces[others[other][0]].group)
-    var shortlist = Shortlist {}
-    score_every_shift(our_sheet, sheets[other], worths, (shift, total) => {
-      if ruled_out.has(shift) { return }
-      shortlist.offer(Candidate { other, shift, score: total.score }, is_clean: total.margin >= 0)
-    })
-
+    shortlist = Shortlist.new(other, our_sheet, sheets[other], worths, ruled_out)
     shortlist.graded(shift => overlap.tally(board, ours, others[other], rarity, shift))
   })
+
+  prove every best in found {
+    every candidate in best { is_allowed(board, group, others, candidate) }
+  }
 
   ranked = found
     .flat_map(best => best)
     .sorted_by(candidate => (Int(candidate.grade), -candidate.score, others[candidate.other][0]))
+
+  prove every candidate in ranked { is_allowed(board, group, others, candidate) }
 
   ranked.first_items(max_fits).map(candidate => {
     contact = describe(board, ours, others[candidate.other], candidate.shift, rarity)
@@ -44,10 +50,20 @@ pub fn suggest(board: Board, group: Int, rarity: Rarity) -> List<Fit> {
   })
 }
 
+spec fn is_allowed(board: Board, group: Int, others: [List<Size>], candidate: Candidate) -> Bool {
+  members = others.get(candidate.other) else return false
+  every member in members {
+    board.pieces.get(member) is some(piece)
+      and not is_ruled_out(board, group, piece.group, candidate.shift)
+  }
+}
+
 // Returns the board with the two groups in place, but not locked. The smaller one moves, so that
 // the map grows where it lies, and any group that's in its way is set aside.
 pub fn Fit.apply(self, board: Board, group: Int) -> Board {
-  claim if succeeds { is_rigid_motion(board.pieces, result.pieces) }
+  claim if succeeds {
+    is_rigid_motion(board.pieces, result.pieces) and result.rulings == board.rulings
+  }
 
   // Whichever group moves, the two end up at the offset that was scored.
   claim if succeeds and board.pieces.get(@contact.piece) is some(target) and target.group != group {
@@ -108,11 +124,35 @@ data Candidate { other: Size, shift: Point, score: Int, grade: Grade = :ungraded
 
 // The best fits with one other group. Only the best clean one can have a grade, and the next is its
 // rival. Those two are kept apart, since any number of fits that aren't clean may outscore them.
-data Shortlist { best: List<Candidate> = [], clean: List<Candidate> = [] }
+data Shortlist { best: List<Candidate>, clean: List<Candidate> }
 
-fn Shortlist.offer(edit self, candidate: Candidate, is_clean: Bool) {
-  keep_if_best(edit @best, candidate, max_fits)
-  if is_clean { keep_if_best(edit @clean, candidate, 2) }
+fn Shortlist.new(
+  other: Size,
+  ours: Sheet,
+  theirs: Sheet,
+  worths: [List<Worth>],
+  ruled_out: [Point],
+) -> Shortlist {
+  claim are_allowed(result.best, other, ruled_out) and are_allowed(result.clean, other, ruled_out)
+
+  var best = List<Candidate>(), clean = List<Candidate>()
+  score_every_shift(ours, theirs, worths, (shift, total) => {
+    invariant are_allowed(best, other, ruled_out) and are_allowed(clean, other, ruled_out)
+
+    if ruled_out.has(shift) { return }
+
+    candidate = Candidate { other, shift, score: total.score }
+    keep_if_best(edit best, candidate, max_fits)
+    if total.margin >= 0 { keep_if_best(edit clean, candidate, 2) }
+  })
+
+  Shortlist { best, clean }
+}
+
+spec fn are_allowed(candidates: [Candidate], other: Size, ruled_out: [Point]) -> Bool {
+  every candidate in candidates {
+    candidate.other == other and not ruled_out.has(candidate.shift)
+  }
 }
 
 fn Shortlist.graded(self, tally_at: fn(Point) -> Tally) -> List<Candidate> {
@@ -132,6 +172,8 @@ fn keep_if_best(edit best: List<Candidate>, candidate: Candidate, limit: Size) {
 
 // The contact is named after the piece that most of the group would lie on.
 fn describe(board: Board, ours: [Size], theirs: [Size], shift: Point, rarity: Rarity) -> Contact {
+  claim theirs.has(result.piece)
+
   areas = ours.map(index => board.pieces[index].area().moved(shift))
   piece = theirs.max_by(index => areas.sum(area => area.shared_cells(board.pieces[index].area())))
     else panic("a group has a member")

@@ -20,6 +20,13 @@ pub fn margin(tally: Tally) -> Int {
 
 // `rival_score` is that of the best other clean fit between the same two groups, if there is one.
 pub fn Grade.of(tally: Tally, rival_score: Int?) -> Grade {
+  spec is_likely = tally.agreements >= 30 * (tally.conflicts + tally.changes)
+    and tally.agreements >= 10
+    and if rival_score is some(rival) { tally.score > 2 * rival }
+
+  claim (result is :sure) == (is_likely and tally.agreements >= 40)
+  claim (result is :likely) == (is_likely and tally.agreements < 40)
+
   if margin(tally) < 0 or tally.agreements < agreements_if_likely { return :ungraded }
   if rival_score is some(rival) and tally.score <= 2 * rival { return :ungraded }
   if tally.agreements < agreements_if_sure { :likely } else { :sure }

@@ -17,6 +17,11 @@ pub fn press(edit app: App, key: Key, mods: Mods) -> Request? {
   // Nor does any but those and unlock take a group apart, which would let a later key bend it.
   claim key is :char('u' | 'X' | 'z' | 'Z') or keeps_locks(old app.board.pieces, app.board.pieces)
 
+  // A ruling stays until it's taken back or undone, or its scrap is removed.
+  claim key is :char('X' | 'z' | 'Z')
+    or (key is :enter and old app.mode is :listing_rulings(_))
+    or (old app.board.rulings).is_prefix_of(app.board.rulings)
+
   if replace(edit app.shows_help, false) { return none }
   if copy app.mode is :assembling(run) {
     if key is :escape | :char('q') { app.stop_assembly(run) }
@@ -48,6 +53,10 @@ pub fn press(edit app: App, key: Key, mods: Mods) -> Request? {
 
 // Every change to the board passes through here, so that it's whole and can be undone.
 fn press_undoably(edit app: App, key: Key, mods: Mods, was_sliding: Bool) {
+  claim key is :char('X')
+    or (key is :enter and old app.mode is :listing_rulings(_))
+    or (old app.board.rulings).is_prefix_of(app.board.rulings)
+
   before = app.snapshot()
   press_in_mode(edit app, key, mods) catch OffCanvas {} {
     app.restore(before)
