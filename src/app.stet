@@ -197,7 +197,7 @@ pub fn App.assemble(edit self, run: Assembly) {
   // The board changes only by a fit that a search of this very board has put first, and called
   // sure.
   claim @board == old @board or App.take_fit called
-  claim App.take_fit.calls.size <= 1
+  claim App.take_fit.calls.size <= 1 and Board.lock.calls.size <= 1
   claim before App.take_fit(app, chosen, _) {
     identical(app.board, old @board)
       and app.selected == old @selected

@@ -3,7 +3,7 @@ import cores
 import ./board { Board, Ruling, is_rigid_motion, is_ruled_out }
 import ./cell { Reading }
 import ./geometry { Point, Rect }
-import ./grade { Grade }
+import ./grade { Grade, is_earned }
 import ./overlap { Contact, Tally }
 import ./rarity { Rarity }
 
@@ -19,6 +19,9 @@ pub fn suggest(board: Board, group: Int, rarity: Rarity) -> List<Fit> {
     board.pieces.get(fit.contact.piece) is some(target)
       and not is_ruled_out(board, group, target.group, fit.shift)
   }
+
+  // A grade is never given on too little evidence, by the counts that the list shows.
+  claim every fit in result { is_earned(fit.grade, fit.contact.tally) }
 
   ours = board.members(group)
   others = board.groups().filter(members => board.pieces[members[0]].group != group)
@@ -38,11 +41,29 @@ pub fn suggest(board: Board, group: Int, rarity: Rarity) -> List<Fit> {
     every candidate in best { is_allowed(board, group, others, candidate) }
   }
 
+  prove every best in found {
+    every candidate in best {
+      candidate.grade is :ungraded
+        or is_earned(
+          candidate.grade,
+          overlap.tally(board, ours, others[candidate.other], rarity, candidate.shift),
+        )
+    }
+  }
+
   ranked = found
     .flat_map(best => best)
     .sorted_by(candidate => (Int(candidate.grade), -candidate.score, others[candidate.other][0]))
 
   prove every candidate in ranked { is_allowed(board, group, others, candidate) }
+
+  prove every candidate in ranked {
+    candidate.grade is :ungraded
+      or is_earned(
+        candidate.grade,
+        overlap.tally(board, ours, others[candidate.other], rarity, candidate.shift),
+      )
+  }
 
   ranked.first_items(max_fits).map(candidate => {
     contact = describe(board, ours, others[candidate.other], candidate.shift, rarity)
@@ -151,7 +172,7 @@ fn Shortlist.new(
 
 spec fn are_allowed(candidates: [Candidate], other: Size, ruled_out: [Point]) -> Bool {
   every candidate in candidates {
-    candidate.other == other and not ruled_out.has(candidate.shift)
+    candidate.other == other and candidate.grade is :ungraded and not ruled_out.has(candidate.shift)
   }
 }
 
@@ -173,6 +194,7 @@ fn keep_if_best(edit best: List<Candidate>, candidate: Candidate, limit: Size) {
 // The contact is named after the piece that most of the group would lie on.
 fn describe(board: Board, ours: [Size], theirs: [Size], shift: Point, rarity: Rarity) -> Contact {
   claim theirs.has(result.piece)
+  claim result.tally == overlap.tally(board, ours, theirs, rarity, shift)
 
   areas = ours.map(index => board.pieces[index].area().moved(shift))
   piece = theirs.max_by(index => areas.sum(area => area.shared_cells(board.pieces[index].area())))

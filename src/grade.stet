@@ -31,3 +31,13 @@ pub fn Grade.of(tally: Tally, rival_score: Int?) -> Grade {
   if rival_score is some(rival) and tally.score <= 2 * rival { return :ungraded }
   if tally.agreements < agreements_if_sure { :likely } else { :sure }
 }
+
+// A fit that has a grade is clean, and has enough agreeing cells for that grade.
+pub spec fn is_earned(grade: Grade, tally: Tally) -> Bool {
+  is_clean = tally.agreements >= 30 * (tally.conflicts + tally.changes)
+  match grade {
+    :sure => is_clean and tally.agreements >= 40
+    :likely => is_clean and tally.agreements >= 10
+    :ungraded => true
+  }
+}
