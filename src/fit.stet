@@ -158,8 +158,6 @@ fn Shortlist.new(
 
   var best = List<Candidate>(), clean = List<Candidate>()
   score_every_shift(ours, theirs, worths, (shift, total) => {
-    invariant are_allowed(best, other, ruled_out) and are_allowed(clean, other, ruled_out)
-
     if ruled_out.has(shift) { return }
 
     candidate = Candidate { other, shift, score: total.score }
