@@ -38,32 +38,14 @@ pub fn suggest(board: Board, group: Int, rarity: Rarity) -> List<Fit> {
   })
 
   prove every best in found {
-    every candidate in best { is_allowed(board, group, others, candidate) }
-  }
-
-  prove every best in found {
-    every candidate in best {
-      candidate.grade is :ungraded
-        or is_earned(
-          candidate.grade,
-          overlap.tally(board, ours, others[candidate.other], rarity, candidate.shift),
-        )
-    }
+    every candidate in best { is_sound(board, group, ours, others, rarity, candidate) }
   }
 
   ranked = found
     .flat_map(best => best)
     .sorted_by(candidate => (Int(candidate.grade), -candidate.score, others[candidate.other][0]))
 
-  prove every candidate in ranked { is_allowed(board, group, others, candidate) }
-
-  prove every candidate in ranked {
-    candidate.grade is :ungraded
-      or is_earned(
-        candidate.grade,
-        overlap.tally(board, ours, others[candidate.other], rarity, candidate.shift),
-      )
-  }
+  prove every candidate in ranked { is_sound(board, group, ours, others, rarity, candidate) }
 
   ranked.first_items(max_fits).map(candidate => {
     contact = describe(board, ours, others[candidate.other], candidate.shift, rarity)
@@ -71,12 +53,21 @@ pub fn suggest(board: Board, group: Int, rarity: Rarity) -> List<Fit> {
   })
 }
 
-spec fn is_allowed(board: Board, group: Int, others: [List<Size>], candidate: Candidate) -> Bool {
-  members = others.get(candidate.other) else return false
-  every member in members {
-    board.pieces.get(member) is some(piece)
-      and not is_ruled_out(board, group, piece.group, candidate.shift)
-  }
+// The candidate isn't ruled out, and has the evidence for its grade.
+spec fn is_sound(
+  board: Board,
+  group: Int,
+  ours: List<Size>,
+  others: [List<Size>],
+  rarity: Rarity,
+  candidate: Candidate,
+) -> Bool {
+  Candidate { other, shift, grade, .. } = candidate
+  theirs = others.get(other) else return false
+  (grade is :ungraded or is_earned(grade, overlap.tally(board, ours, theirs, rarity, shift)))
+    and every member in theirs {
+      board.pieces.get(member) is some(piece) and not is_ruled_out(board, group, piece.group, shift)
+    }
 }
 
 // Returns the board with the two groups in place, but not locked. The smaller one moves, so that
