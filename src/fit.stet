@@ -30,7 +30,8 @@ pub fn suggest(board: Board, group: Int, rarity: Rarity) -> List<Fit> {
   var sheets = List<Sheet>()
   for members in others { sheets.push(Sheet.new(board, members, edit their_kinds)) }
 
-  worths = cores.map(our_kinds.readings, kind => their_kinds.worths_against(kind, rarity))
+  unit = our_sheet.score_unit()
+  worths = cores.map(our_kinds.readings, kind => their_kinds.worths_against(kind, rarity, unit))
   found = cores.map(List.filled_by(sheets.size, other => other), other => {
     ruled_out = board.ruled_out_shifts(group, board.pieces[others[other][0]].group)
     shortlist = Shortlist.new(other, our_sheet, sheets[other], worths, ruled_out)
@@ -142,18 +143,18 @@ fn Shortlist.new(
   other: Size,
   ours: Sheet,
   theirs: Sheet,
-  worths: [List<Worth>],
+  worths: [List<Int>],
   ruled_out: [Point],
 ) -> Shortlist {
   claim are_allowed(result.best, other, ruled_out) and are_allowed(result.clean, other, ruled_out)
 
   var best = List<Candidate>(), clean = List<Candidate>()
-  score_every_shift(ours, theirs, worths, (shift, total) => {
+  score_every_shift(ours, theirs, worths, (shift, score, margin) => {
     if ruled_out.has(shift) { return }
 
-    candidate = Candidate { other, shift, score: total.score }
+    candidate = Candidate { other, shift, score }
     keep_if_best(edit best, candidate, max_fits)
-    if total.margin >= 0 { keep_if_best(edit clean, candidate, 2) }
+    if margin >= 0 { keep_if_best(edit clean, candidate, 2) }
   })
 
   Shortlist { best, clean }
@@ -212,15 +213,13 @@ fn Kinds.number(edit self, readings: [Reading]) -> Size? {
   number
 }
 
-// What one pair of cells adds to a total. It's narrow because there's one for each pair of kinds.
-data Worth { score: i32, margin: i32 }
-data Total { score: Int = 0, margin: Int = 0 }
-
-fn Kinds.worths_against(self, ours: [Reading], rarity: Rarity) -> List<Worth> {
+// A pair of cells is worth its score in large units, plus its margin. So the search adds up both
+// in one sum, where two sums would take it up to half as long again.
+fn Kinds.worths_against(self, ours: [Reading], rarity: Rarity, unit: Int) -> List<Int> {
   @readings.map(theirs => {
     var tally = Tally {}
     tally.add(ours, theirs, rarity)
-    Worth { score: i32(tally.score), margin: i32(grade.margin(tally)) }
+    tally.score * unit + grade.margin(tally)
   })
 }
 
@@ -239,13 +238,21 @@ fn Sheet.new(board: Board, members: [Size], edit kinds: Kinds) -> Sheet {
   Sheet { area, rows }
 }
 
-// Reports each shift of our sheet that scores above 0. A pair of cells meets at exactly one shift,
-// so each pair is visited once. The totals are kept for one row of shifts at a time.
-fn score_every_shift(ours: Sheet, theirs: Sheet, worths: [List<Worth>], report: fn(Point, Total)) {
+// No overlap with this sheet has a margin of half this much, even if all its cells conflict.
+fn Sheet.score_unit(self) -> Int {
+  worst = grade.margin(Tally { conflicts: @rows.sum(row => row.size) })
+  2 * (worst.abs() + 1)
+}
+
+// Reports each shift of our sheet that scores above 0, with its score and margin. A pair of cells
+// meets at exactly one shift, so each pair is visited once. The totals are kept for one row of
+// shifts at a time.
+fn score_every_shift(ours: Sheet, theirs: Sheet, worths: [List<Int>], report: fn(Point, Int, Int)) {
+  unit = ours.score_unit()
   last_column = ours.area.width() - 1
   aligned = theirs.area.corner().minus(ours.area.corner())
   for down in 1 - ours.rows.size..theirs.rows.size {
-    var totals = List.filled(last_column + theirs.area.width(), Total {})
+    var totals = List.filled(last_column + theirs.area.width(), 0)
     for row in max(0, -down)..min(ours.rows.size, theirs.rows.size - down) {
       their_row = theirs.rows[row + down]
       for spot in ours.rows[row] {
@@ -254,18 +261,14 @@ fn score_every_shift(ours: Sheet, theirs: Sheet, worths: [List<Worth>], report: 
     }
 
     for index, total in totals {
-      if total.score > 0 {
-        report(aligned.plus(Point { x: index - last_column, y: down }), total)
+      if total > unit / 2 {
+        score = (total + unit / 2) / unit
+        report(aligned.plus(Point { x: index - last_column, y: down }), score, total - score * unit)
       }
     }
   }
 }
 
-fn add_row(edit totals: [Total], row: [Spot], worths: [Worth]) {
-  for spot in row {
-    worth = worths[spot.kind]
-    edit total = totals[spot.column]
-    total.score += worth.score
-    total.margin += worth.margin
-  }
+fn add_row(edit totals: [Int], row: [Spot], worths: [Int]) {
+  for spot in row { totals[spot.column] += worths[spot.kind] }
 }

@@ -139,6 +139,18 @@ test "a grade takes more than twice the score of a clean rival, however small" {
   expect fits_for_first(board).first_where(fit => fit.contact.piece == 1)?.grade == expected
 }
 
+test "a fit that's nearly all changes keeps its exact score" {
+  // The rare tile agrees, and the 19 cells beside it differ.
+  filler = List.filled(40, "~".repeat(100)).join(" ")
+  board = board_of([
+    ("1", "A" + "b".repeat(19), 0, 0),
+    ("2", "A" + "c".repeat(19), 0, 3),
+    ("1", filler, 0, 9),
+  ])
+  expect listing(board) == ["B ungraded 60"]
+  expect_the_models_fits(board, board.pieces[0].group)
+}
+
 test "grades come before scores" {
   board = rows_of([west + east, west + east[..37] + "123", west[..10], west])
   expect listing(board) == ["D sure 2850", "C likely 630", "B ungraded 6171"]
