@@ -52,7 +52,7 @@
 - `a` locks the first fit that `f` would list for as long as that's sure, and one `z` undoes the
   run. It also stops at a fit that would go past the edge of the canvas.
 - Esc, `q` and Ctrl-C stop a run, at the latest when the current search ends, and keep its locks.
-  Other keys do nothing during a run, even Ctrl-Z.
+  It then says how many it made, which may be 0. Other keys do nothing during a run, even Ctrl-Z.
 - When a fit is taken, the group with fewer scraps moves, and any group in its way is set aside.
 - A lock needs at least one known cell that agrees, so scraps that only touch can't be locked.
   Conflicts don't stop a lock. Each lock joins two groups.
