@@ -1,10 +1,11 @@
 # Notes
 
 ## Open questions
-- **Do hidden cells count toward the pair that "shares the most cells" in a ruling?** Here they do:
-  a cell is shared if both scraps cover it.
-- **What should Enter do on several groups, if the best match is ruled out?** Here it refuses, and
-  doesn't fall back on a worse match.
+- **What if a correction takes away the last agreeing cell that joins two parts of a group?** Here
+  they stay locked, and rule 7 says that the archive has to open again. So a saved group now only
+  has to hold together by overlaps, and a hand edit that leaves it so is no longer called damage.
+- **Should such parts stay locked when another scrap of their group is unlocked or removed?** Here
+  they come apart, since only agreeing cells hold the rest together, as before.
 
 ## Rules that must always hold
 1. A cell that was hidden in a screenshot never counts as agreement or as conflict.
@@ -17,6 +18,7 @@
 8. Two scraps are never suggested or locked at an offset that I've ruled out, until I take the
    ruling back.
 9. `a` locks only fits that are sure at that moment, and never bends or splits a group.
+10. A correction changes one cell of one scrap, and moves nothing.
 
 ## Other rules
 - The tile that most scraps of a version show goes on that version's map, and the dispute stays on
@@ -39,11 +41,11 @@
   likely and has at least 40 agreeing cells.
 - `f` lists nine fits at most: the sure ones, the likely ones and then the rest, each by falling
   score. Equal ones go by the other group's earliest added scrap, and then in reading order.
-- A ruling names the two scraps, one from each group, that share the most cells in the fit. A tie
-  goes to the earliest added in the selected group, and then in the other. Its offset is from the
-  second scrap's top left cell to the first's.
+- A ruling names the two scraps, one from each group, that share the most cells in the fit, hidden
+  or not. A tie goes to the earliest added in the selected group, and then in the other. Its offset
+  is from the second scrap's top left cell to the first's.
 - A ruling holds from either side, however the groups grow or split. The two scraps can still be
-  slid there, but Enter refuses the lock, and names them.
+  slid there, but Enter refuses the lock, and names them. It doesn't fall back on a worse match.
 - After `n`, the list is searched afresh and starts at its top, or closes if nothing is left. `r`
   lists the oldest ruling first, and stays open until Esc, or until the last one is taken back.
 - Rulings are saved with the work. Making one or taking one back is a step for undo, and removing a
@@ -56,12 +58,19 @@
 - When a fit is taken, the group with fewer scraps moves, and any group in its way is set aside.
 - A lock needs at least one known cell that agrees, so scraps that only touch can't be locked.
   Conflicts don't stop a lock. Each lock joins two groups.
-- Unlocking or removing a scrap splits its group if nothing else holds the parts together.
+- Unlocking or removing a scrap splits the rest of its group wherever no agreeing cell joins it.
 - The record of disagreements covers locked scraps only. The canvas marks loose overlaps too.
 - A scrap's rows all have the same width, and have no other lines between them.
 - A line that starts with `note:`, `tile:`, `scrap:`, `version:` or `source:` is never a row.
 - Scraps are known by name. One that's given again is skipped, and a different one with that name is
-  refused, so to correct a scrap, remove it and add it again. A tile can't be given a second name.
+  refused. It's compared with the scrap as corrected. A tile can't be given a second name.
+- After `c` in the inspector, the next key answers, even if it's otherwise a command, and the
+  inspector stays on that cell. `?` or a tile that a file allows becomes the cell, and Esc cancels.
+  What the cell already has, or any other key, changes nothing and is no step for undo.
+- Keys with Ctrl or Alt, Page Up, Page Down and pasted text are no answer to `c`, and the question
+  stays. But a terminal sends Alt with a character as Esc and that character, so that cancels.
+- A corrected scrap keeps its locks and rulings, and all else is as if it had been typed that way. A
+  correction is saved like any change, and is one step for undo.
 - If any file is refused, nothing is added.
 - Changes are saved about half a second after they're made, before a search, an export or Ctrl-Z,
   and at the end. If saving fails, `q` doesn't quit until a save has worked, even if the change is
