@@ -54,6 +54,12 @@ test "a damaged archive is refused" {
   expect refusal_of(text.replace(`"~"`, `"?"`)) == "the tile water isn't valid"
 }
 
+test "a group opens even if no cell of it agrees, but not if its scraps only touch" {
+  text = Archive { board: locked([("1", "ab", 0, 0), ("1", each("Xc", "?c"), 1, 0)]) }.encode()
+  expect decode(text).board.groups() == [[0, 1]]
+  expect refusal_of(text.replace(`"x": 1`, `"x": 2`)) == "the scraps of group 1 don't hold together"
+}
+
 fn ruled_archive() -> Archive {
   var archive = Archive { board: locked([("1", "ab", 0, 0), ("1", "bc", 1, 0)]) }
   archive.add(transcript.parse(pier))

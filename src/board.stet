@@ -67,11 +67,14 @@ pub fn Board.new() -> Board { Board {} }
 
 pub data Scattered { group: Int }
 
-// Makes a board from pieces that were saved, if each of their groups holds together.
+// Makes a board from pieces that were saved, if each of their groups holds together. An overlap is
+// enough for that, since a correction may have taken away the cell that a lock agreed on.
 pub fn Board.of(take pieces: List<Piece>) -> Board {
   board = Board { pieces }
   for members in board.groups() {
-    if board.clusters(members).size > 1 { fail Scattered { group: board.pieces[members[0]].group } }
+    if board.clusters(members, share_a_cell).size > 1 {
+      fail Scattered { group: board.pieces[members[0]].group }
+    }
   }
 
   board
@@ -274,7 +277,7 @@ pub fn Board.unlock(edit self, index: Size) {
   }
 
   rest = @members(@pieces[index].group).filter(member => member != index)
-  clusters = @clusters(rest)
+  clusters = @clusters(rest, agree_somewhere)
   for at, cluster in clusters {
     invariant is_splitting(old @pieces, @pieces, index)
     invariant every done in clusters[..at] {
@@ -315,8 +318,8 @@ pub spec fn is_regrouping(before: [Piece], after: [Piece]) -> Bool {
   }
 }
 
-// Splits pieces into sets that hold together, each by a chain of overlaps that agree somewhere.
-fn Board.clusters(self, members: [Size]) -> List<List<Size>> {
+// Splits pieces into sets that hold together, each by a chain of linked pairs.
+fn Board.clusters(self, members: [Size], are_linked: fn(Piece, Piece) -> Bool) -> List<List<Size>> {
   claim every index: Size {
     members.has(index) == any cluster in result { cluster.has(index) }
   }
@@ -331,7 +334,7 @@ fn Board.clusters(self, members: [Size]) -> List<List<Size>> {
       }
 
       piece = @pieces[cluster[next]]
-      linked = waiting.filter(other => agree_somewhere(piece, @pieces[other]))
+      linked = waiting.filter(other => are_linked(piece, @pieces[other]))
       waiting.retain(other => not linked.has(other))
       cluster.append(linked)
       next += 1
@@ -342,6 +345,8 @@ fn Board.clusters(self, members: [Size]) -> List<List<Size>> {
 
   clusters
 }
+
+fn share_a_cell(a: Piece, b: Piece) -> Bool { a.area().intersection(b.area()) is not none }
 
 fn agree_somewhere(a: Piece, b: Piece) -> Bool {
   common = a.area().intersection(b.area()) else return false

@@ -62,7 +62,7 @@ test "after an unlock, the scraps that still hold together stay locked" (sketche
 
 test "saved pieces are taken exactly when their groups hold together" (sketches: List<Sketch>) {
   pieces = board_from(sketches.first_items(5)).pieces
-  if model.grouping(pieces) == model.grouping_by_evidence(pieces) {
+  if model.grouping(pieces) == model.grouping_by_overlap(pieces) {
     expect Board.of(pieces).pieces == pieces
   } else {
     expect Board.of(pieces) fails Scattered { .. }

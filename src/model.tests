@@ -186,13 +186,32 @@ pub fn grouping_by_evidence(pieces: [Piece]) -> List<Size> {
   seen = sightings(pieces)
   for a in seen {
     for b in seen {
-      if (a.group, a.x, a.y, a.tile) != (b.group, b.x, b.y, b.tile) { continue }
-
-      (kept, merged) =
-        (min(firsts[a.piece], firsts[b.piece]), max(firsts[a.piece], firsts[b.piece]))
-      firsts = firsts.map(first => if first == merged { kept } else { first })
+      if (a.group, a.x, a.y, a.tile) == (b.group, b.x, b.y, b.tile) {
+        merge(edit firsts, a.piece, b.piece)
+      }
     }
   }
 
   firsts
+}
+
+// Returns the grouping that's left if any cell that two scraps cover holds them together.
+pub fn grouping_by_overlap(pieces: [Piece]) -> List<Size> {
+  var firsts: List<Size> = List.filled_by(pieces.size, index => index)
+  for i, a in pieces {
+    for j, b in pieces {
+      for row, cells in a.scrap.rows {
+        for column in 0..cells.size {
+          if a.group == b.group and covers(b, a.x + column, a.y + row) { merge(edit firsts, i, j) }
+        }
+      }
+    }
+  }
+
+  firsts
+}
+
+fn merge(edit firsts: List<Size>, a: Size, b: Size) {
+  (kept, merged) = (min(firsts[a], firsts[b]), max(firsts[a], firsts[b]))
+  firsts = firsts.map(first => if first == merged { kept } else { first })
 }
