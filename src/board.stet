@@ -360,6 +360,16 @@ fn agree_somewhere(a: Piece, b: Piece) -> Bool {
   false
 }
 
+// Changes a piece's cell at this point, which has to be in its area. The piece stays locked, even
+// if no cell agrees any more.
+pub fn Board.correct(edit self, index: Size, point: Point, tile: Tile?) {
+  require index < @pieces.size
+
+  edit piece = @pieces[index]
+  (column, row) = (point.x - piece.x, point.y - piece.y)
+  piece.scrap.edit_value(scrap => scrap.correct(column, row, tile))
+}
+
 pub fn Board.remove(edit self, index: Size) {
   require index < @pieces.size
 

@@ -1,5 +1,5 @@
 import ./fixtures {
-  Sketch, board_from, board_of, locked, positions, ruling_of, scrap_of, sound_board_from,
+  Sketch, Small, board_from, board_of, locked, positions, ruling_of, scrap_of, sound_board_from,
 }
 import ./model
 
@@ -92,4 +92,30 @@ test "a removed scrap takes its rulings along, and the others keep their scraps"
 
   board.remove(1)
   expect board.rulings.map(ruling => board.describe(ruling)) == ["D on A at 1, 2", "C on D at 1, 2"]
+}
+
+test "a corrected board is as if its scrap had been typed that way" (
+  first: Sketch,
+  rest: List<Sketch>,
+  choice: u8,
+  tile: Small,
+) {
+  var sketches = [first] + rest.first_items(4)
+  var board = board_from(sketches)
+  (index, at) = (choice / 6 % sketches.size, choice % 6)
+  Sketch { x, y, is_tall, .. } = sketches[index]
+  width = if is_tall { 2 } else { 3 }
+  tiles: [Tile?; 4] = ['.', 'T', 'A', none]
+  board.correct(index, Point { x: x + at % width, y: y + at / width }, tiles[tile])
+
+  sketches[index].cells[at] = tile
+  expect board == board_from(sketches)
+}
+
+test "a lock that's lost its last agreeing cell holds until a scrap leaves the group" {
+  var board = locked([("1", "ab", 0, 0), ("1", "bc", 1, 0), ("1", "cd", 2, 0)])
+  board.correct(0, Point { x: 1, y: 0 }, 'X')
+  expect board.groups() == [[0, 1, 2]]
+  board.unlock(2)
+  expect board.groups() == [[0], [1], [2]]
 }

@@ -92,7 +92,14 @@ fn read_cells(line: Str, row: Size) -> List<Tile?> {
   cells
 }
 
-// Returns the rows as they were transcribed.
+// The column and row count from 0.
+pub fn Scrap.correct(edit self, column: Size, row: Size, tile: Tile?) {
+  require if tile is some(char) { is_tile(char) }
+
+  @rows[row][column] = tile
+}
+
+// Returns the rows as a file of scraps would have them.
 pub fn Scrap.lines(self) -> List<Text> {
   @rows.map(row => row.map(cell => "{cell else unknown_mark}").join(""))
 }
