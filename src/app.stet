@@ -8,16 +8,20 @@ import ./legend { Legend }
 import ./overlap { Contact }
 import ./provenance { Dispute }
 import ./rarity { Rarity }
+import ./scrap { Tile, unknown_mark }
+import ./transcript
 
 // How far the point of interest may stray from the middle of the screen before the canvas scrolls.
 const slack = Point { x: 4, y: 4 }
 
 pub const off_canvas_message = "That would go past the edge of the canvas."
+pub const not_a_tile_message = "That isn't a tile."
 
 pub type Mode =
   | arranging
   | suggesting(Suggestions)
   | inspecting(cursor: Point)
+  | correcting(cursor: Point)
   | reviewing(Review)
   | listing_rulings(chosen: Size)
   | assembling(Assembly)
@@ -73,7 +77,7 @@ pub fn App.shown_board(self) -> read Board {
 }
 
 pub fn App.cursor(self) -> Point? {
-  if @mode is :inspecting(_) | :reviewing(_) { @focus() } else { none }
+  if @mode is :inspecting(_) | :correcting(_) | :reviewing(_) { @focus() } else { none }
 }
 
 pub fn App.contact(self) -> Contact? { overlap.best_contact(@board, @piece().group, @rarity) }
@@ -97,7 +101,7 @@ pub fn App.focus(self) -> Point? {
 
   match @mode {
     :arranging | :listing_rulings(_) | :assembling(_) => @piece().area().center()
-    :inspecting(cursor) => cursor
+    :inspecting(cursor) | :correcting(cursor) => cursor
     :reviewing(review) => review.dispute().point
     :suggesting(suggestions) => {
       // The seam is what has to be judged, and it may be far from the selected scrap.
@@ -301,6 +305,33 @@ pub fn App.select_at(edit self, cursor: Point) {
   first = pieces.first() else return @say("No scrap covers this cell.")
   @selected = pieces.first_where(piece => piece > @selected) else first
   @say("Selected {@piece().scrap.name}.")
+}
+
+pub fn App.ask_for_tile(edit self, cursor: Point) {
+  if not @board.readings_at(cursor).any(reading => reading.piece == @selected) {
+    return @say("{@piece().scrap.name} doesn't cover this cell.")
+  }
+
+  @say("Type the tile for {@describe_cell(cursor)}.")
+  @mode = :correcting(cursor)
+}
+
+// The selected scrap has to cover the cursor.
+pub fn App.correct(edit self, cursor: Point, typed: Char) {
+  previous = @piece().tile_at(cursor) else unknown_mark
+  if typed == previous { return @say("Nothing changed.") }
+  if not transcript.allows_cell(typed) { return @say(not_a_tile_message) }
+
+  tile: Tile? = if typed == unknown_mark { none } else { typed }
+  @board.correct(@selected, cursor, tile)
+  @rarity = Rarity.new(@board)
+  @say("Corrected {@describe_cell(cursor)} from {previous} to {typed}.")
+}
+
+// Returns a cell of the selected scrap in words, as in "Pier at 3,2".
+fn App.describe_cell(self, point: Point) -> Text {
+  place = @piece().area().place_of(point)
+  "{@piece().scrap.name} at {place.x},{place.y}"
 }
 
 pub fn App.review(edit self) {

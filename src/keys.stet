@@ -1,6 +1,6 @@
 // What each key does.
 import extra/tui { Key, Mods }
-import ./app { App, Assembly, Review, Suggestions, off_canvas_message }
+import ./app { App, Assembly, Review, Suggestions, not_a_tile_message, off_canvas_message }
 import ./board { OffCanvas, keeps_locks, keeps_offsets }
 import ./geometry { Point }
 
@@ -26,6 +26,12 @@ pub fn press(edit app: App, key: Key, mods: Mods) -> Request? {
   if copy app.mode is :assembling(run) {
     if key is :escape | :char('q') { app.stop_assembly(run) }
     if key != :char('q') { return none }
+  }
+
+  // Any key answers `c`, even one that works in every other mode.
+  if app.mode is :correcting(_) {
+    press_undoably(edit app, key, mods, was_sliding: false)
+    return none
   }
 
   if key == :char('q') { return :quit }
@@ -69,7 +75,7 @@ fn press_undoably(edit app: App, key: Key, mods: Mods, was_sliding: Bool) {
 }
 
 fn press_in_mode(edit app: App, key: Key, mods: Mods) {
-  if key is :escape {
+  if key is :escape and app.mode is not :correcting(_) {
     app.mode = :arranging
     return
   }
@@ -78,6 +84,7 @@ fn press_in_mode(edit app: App, key: Key, mods: Mods) {
     :arranging => arrange(edit app, key, mods)
     :suggesting(suggestions) => choose_fit(edit app, suggestions, key, mods)
     :inspecting(cursor) => inspect(edit app, cursor, key, mods)
+    :correcting(cursor) => answer(edit app, cursor, key)
     :reviewing(review) => choose_dispute(edit app, review, key, mods)
     :listing_rulings(chosen) => choose_ruling(edit app, chosen, key, mods)
     :assembling(_) => panic("a run's keys don't get this far")
@@ -118,6 +125,16 @@ fn choose_fit(edit app: App, suggestions: Suggestions, key: Key, mods: Mods) {
 fn inspect(edit app: App, cursor: Point, key: Key, mods: Mods) {
   if direction(key, mods) is some(shift) { app.mode = :inspecting(cursor.plus(shift)) }
   if key is :enter { app.select_at(cursor) }
+  if key is :char('c') { app.ask_for_tile(cursor) }
+}
+
+fn answer(edit app: App, cursor: Point, key: Key) {
+  app.mode = :inspecting(cursor)
+  match key {
+    :char(typed) => app.correct(cursor, typed)
+    :escape => app.message.clear()
+    else => app.say(not_a_tile_message)
+  }
 }
 
 fn choose_dispute(edit app: App, review: Review, key: Key, mods: Mods) {

@@ -20,7 +20,8 @@ pub fn show(app: App) {
       selection(app)
     }
     :suggesting(suggestions) => fit_list(app, suggestions)
-    :inspecting(cursor) => show_sources(app, cursor, app.board.readings_at(cursor))
+    :inspecting(cursor) | :correcting(cursor) =>
+      show_sources(app, cursor, app.board.readings_at(cursor))
     :reviewing(review) => {
       dispute_list(review)
       dispute = review.dispute()

@@ -101,6 +101,11 @@ pub fn is_invisible(char: Char) -> Bool {
   char == braille_blank or unicode.is_default_ignorable(char)
 }
 
+// Returns whether a file's rows may have this character.
+pub fn allows_cell(char: Char) -> Bool {
+  char == scrap.unknown_mark or (scrap.is_tile(char) and not is_invisible(char))
+}
+
 fn Draft.finish(self) -> Scrap {
   Scrap.new(@name, @version else "", @source else "", @rows.map(row => row.1)) catch flaw {
     line_number = if flaw.row() is some(row) { @rows[row].0 } else { @line_number }

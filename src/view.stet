@@ -83,7 +83,7 @@ const key_guide: [(Str, Str)] = [
   ("Enter", "lock the group to the best match that it lies on"),
   ("u, X", "unlock the selected scrap, or remove it"),
   ("t", "tidy the canvas, so that no groups overlap"),
-  ("i", "inspect cells, and see their sources"),
+  ("i, c", "inspect cells and their sources, and correct a typing slip"),
   ("d", "walk through the record of disagreements"),
   ("v, o", "show one game version at a time, or zoom out and back in"),
   ("z, Z", "undo, redo"),
@@ -117,7 +117,8 @@ fn canvas_title(app: App) -> Text {
 table key_hints(mode: Mode) -> Str {
   :arranging          => "Tab next  f fits  a assemble  r rulings  Enter lock  e export  ? keys  q quit"
   :suggesting(_)      => "up/down choose  Enter lock  Space place without locking  n rule out  Esc back"
-  :inspecting(_)      => "arrows move  Enter select scrap  PgUp/PgDn scroll sources  Esc back"
+  :inspecting(_)      => "arrows move  Enter select scrap  c correct  PgUp/PgDn scroll sources  Esc back"
+  :correcting(_)      => "type a tile, or ? for a hidden cell  PgUp/PgDn scroll sources  Esc cancel"
   :reviewing(_)       => "up/down choose  Enter inspect  PgUp/PgDn scroll sources  Esc back"
   :listing_rulings(_) => "up/down choose  Enter take back  Esc back"
   :assembling(_)      => "Esc stop  q stop and quit"
