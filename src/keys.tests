@@ -30,6 +30,10 @@ table Step        | keys: Str {
   remove          | "X"
   tidy            | "t"
   inspect         | "i"
+  ask_for_tile    | "c"
+  correct_cell    | "\x1bicT"
+  correct_to_key  | "\x1bikcX"
+  hide_cell       | "\x1bihc?"
   review          | "d"
   version         | "v"
   export          | "e"
@@ -51,9 +55,14 @@ fn type_keys(edit app: App, typed: Str) {
   }
 }
 
-fn expect_to_reopen(app: App) {
+fn expect_to_reopen(app: App, start: Board) {
   pieces = app.board.pieces
-  expect model.grouping(pieces) == model.grouping_by_evidence(pieces)
+  expect model.grouping(pieces) == model.grouping_by_overlap(pieces)
+
+  // Only a correction can leave a lock without a cell that agrees.
+  if pieces.all(piece => start.pieces.any(original => original.scrap == piece.scrap)) {
+    expect model.grouping(pieces) == model.grouping_by_evidence(pieces)
+  }
 
   reopened = archive.decode(app.archive().encode()).board
   expect reopened.pieces.map(piece => piece.scrap) == pieces.map(piece => piece.scrap)
@@ -82,9 +91,10 @@ test "whatever is typed, the archive opens again as it was" (
   steps: List<Step>,
 ) {
   var app = app_from(sketches, is_in_corner)
+  start = copy app.board
   for step in steps.first_items(40) {
     type_keys(edit app, step.keys)
-    expect_to_reopen(app)
+    expect_to_reopen(app, start)
   }
 }
 
@@ -117,7 +127,7 @@ test "undo and redo retrace every board" (
   var app = app_from(sketches, is_in_corner)
   var boards: List<Board> = [app.board], at = 0
   for char in steps.first_items(40).map(step => step.keys).join("").chars {
-    // The zoom ends a run of slides, so that each is undone by itself.
+    // The zoom ends a run of slides, so that each is undone by itself. After `c`, it's a tile.
     type_keys(edit app, "{char}o")
     if char == 'z' {
       at = max(at - 1, 0)
@@ -178,8 +188,9 @@ test "a does what f and Enter would, for as long as the plain model's first fit 
   rest: List<Strip>,
   preparation: List<Step>,
 ) {
-  var app = App.new(board_from_strips([first] + rest.first_items(4)), Legend.new())
-  type_keys(edit app, preparation.first_items(3).map(step => step.keys).join("") + "\x1b")
+  original = board_from_strips([first] + rest.first_items(4))
+  var app = App.new(original, Legend.new())
+  type_keys(edit app, preparation.first_items(3).map(step => step.keys).join("") + "\x1b\x1b")
   if app.board.pieces.is_empty() { return }
 
   start = copy app.board
@@ -193,7 +204,7 @@ test "a does what f and Enter would, for as long as the plain model's first fit 
 
   type_keys(edit app, "a")
   expect app.board == by_hand.board
-  expect_to_reopen(app)
+  expect_to_reopen(app, original)
   if locks == 0 {
     expect app.message == "No fit is sure." and app.history == by_hand.history
   } else {

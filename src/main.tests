@@ -125,6 +125,47 @@ test "a run that's stopped makes no more locks, and saves those that it made" wi
   })
 }
 
+fn write_pair(file: Str, a: Str, b: Str) {
+  write_file(file, "scrap: A\nversion: 1\n{a}\nscrap: B\nversion: 1\n{b}\n")
+}
+
+test "a scrap that's given again is compared with the corrected one" with scenarios {
+  with_machine(() => {
+    write_pair("slip.txt", "~T#o", "~T*o")
+    write_pair("corrected.txt", "~T#o", "~T#o")
+    process = open("world slip.txt")
+    press(process, "\tkkk\r", "Locked to A.")
+    press(process, "ic#", "Corrected B at 3,1 from * to #.")
+    quit(process)
+    saved = read_file("world/archive.json")
+    quit(open("world corrected.txt"))
+    expect run_command("world slip.txt") == CommandResult {
+      exit_code: 1,
+      stderr: "lostmap: slip.txt: a different scrap is already called B\n",
+    }
+
+    expect read_file("world/archive.json") == saved
+  })
+}
+
+test "a correction of a lock's only agreeing cell is saved, with the lock" with scenarios {
+  with_machine(() => {
+    write_pair("pair.txt", "T", "T")
+    process = open("world pair.txt")
+    press(process, "f\r", "Locked to B.")
+    scenarios.wait(1s)
+    tile = each("q", "?")
+    press(process, "ic{tile}", "Corrected A at 1,1")
+    scenarios.wait(1s)
+    scenarios.power_loss()
+
+    reopened = open("world")
+    press(reopened, "", "2 scraps in 1 group")
+    press(reopened, "icT", "Corrected A at 1,1 from {tile} to T.")
+    quit(reopened)
+  })
+}
+
 test "a tile's name is kept, even if it comes with no scraps" with scenarios {
   with_machine(() => {
     quit(open("world scraps.txt"))

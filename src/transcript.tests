@@ -72,6 +72,11 @@ test "no character that draws nothing is a tile" {
   expect mistake_in("{header}.\u{2800}.").starts_with("3: column 2 isn't a tile")
 }
 
+test "a correction may have just the characters that a row may" (drawn: Char) {
+  char = each([drawn] + "?!≠ ♣森\u{ad}\u{2800}\u{ffa0}".char_list())
+  expect allows_cell(char) == (mistake_in("{header}..{char}.") == "none")
+}
+
 test "a mistake in the legend is reported with its line" {
   expect mistake_in("tile: T tree") == "1: expected `tile: CHARACTER COLOR NAME`"
   expect mistake_in("tile: ? gray fog") == "1: ? can't stand for a tile"

@@ -82,7 +82,9 @@ press("j" * 50 + "z", "Undone")
 press("u", "Unlocked")
 press("z", "Undone")
 press("t", "No groups overlap")
-press("d", "No locked scraps disagree")
+press("icq", "to q.")
+press("c?", "from q to ?.")
+press("\x1bd", "No locked scraps disagree")
 press("e", "Exported")
 os.write(terminal, b"q")
 try:
