@@ -1,7 +1,7 @@
 // Where each scrap lies on the canvas, which scraps are locked together, and what's ruled out.
 import ./cell { Reading }
 import ./geometry { Point, Rect }
-import ./scrap { Scrap, Tile }
+import ./scrap { Scrap, Tile, differs_only_at }
 
 // The canvas has an edge only so that arithmetic on a position from a file can't overflow.
 pub type Coordinate = Int where -1_000_000_000 <= it <= 1_000_000_000
@@ -365,9 +365,32 @@ fn agree_somewhere(a: Piece, b: Piece) -> Bool {
 pub fn Board.correct(edit self, index: Size, point: Point, tile: Tile?) {
   require index < @pieces.size
 
+  claim changes_only_cell(old @pieces, @pieces, index, point) and @rulings == old @rulings
+  claim @pieces[index].tile_at(point) == tile
+
   edit piece = @pieces[index]
   (column, row) = (point.x - piece.x, point.y - piece.y)
   piece.scrap.edit_value(scrap => scrap.correct(column, row, tile))
+}
+
+// Every scrap has its place and its group, and is as it was, but for this piece's cell at the
+// point.
+pub spec fn changes_only_cell(before: [Piece], after: [Piece], index: Int, point: Point) -> Bool {
+  after.size == before.size and every i, piece in before {
+    after[i].x == piece.x
+      and after[i].y == piece.y
+      and after[i].group == piece.group
+      and if i == index {
+        differs_only_at(
+          piece.scrap.value,
+          after[i].scrap.value,
+          point.x - piece.x,
+          point.y - piece.y,
+        )
+      } else {
+        after[i].scrap == piece.scrap
+      }
+  }
 }
 
 pub fn Board.remove(edit self, index: Size) {

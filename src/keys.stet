@@ -1,8 +1,9 @@
 // What each key does.
 import extra/tui { Key, Mods }
 import ./app { App, Assembly, Review, Suggestions, not_a_tile_message, off_canvas_message }
-import ./board { OffCanvas, keeps_locks, keeps_offsets }
+import ./board { OffCanvas, changes_only_cell, keeps_locks, keeps_offsets }
 import ./geometry { Point }
+import ./transcript
 
 // How many cells a direction moves with Shift.
 const stride = 5
@@ -11,16 +12,32 @@ const stride = 5
 pub type Request = quit | export | search | assemble(Assembly) | suspend
 
 pub fn press(edit app: App, key: Key, mods: Mods) -> Request? {
-  // In any mode, no key but remove, undo and redo loses a scrap or bends a group.
-  claim key is :char('X' | 'z' | 'Z') or keeps_offsets(old app.board.pieces, app.board.pieces)
+  // The answer to `c` changes at most the selected scrap's cell under the cursor. In any other
+  // mode, no key but remove, undo and redo loses or changes a scrap, or bends a group.
+  claim if old app.mode is :correcting(cursor) {
+    changes_only_cell(old app.board.pieces, app.board.pieces, old app.selected, cursor)
+      and app.board.rulings == old app.board.rulings
+  } else {
+    key is :char('X' | 'z' | 'Z') or keeps_offsets(old app.board.pieces, app.board.pieces)
+  }
 
-  // Nor does any but those and unlock take a group apart, which would let a later key bend it.
+  // No key but those and unlock takes a group apart, which would let a later key bend it.
   claim key is :char('u' | 'X' | 'z' | 'Z') or keeps_locks(old app.board.pieces, app.board.pieces)
 
   // A ruling stays until it's taken back or undone, or its scrap is removed.
   claim key is :char('X' | 'z' | 'Z')
     or (key is :enter and old app.mode is :listing_rulings(_))
     or (old app.board.rulings).is_prefix_of(app.board.rulings)
+
+  // An answer that a file allows becomes the cell, and any other changes nothing. None quits.
+  claim if old app.mode is :correcting(cursor) and not old app.shows_help {
+    result is none
+      and if key is :char(typed) and transcript.allows_cell(typed) {
+        app.piece().tile_at(cursor) == if typed == '?' { none } else { some(typed) }
+      } else {
+        app.board == old app.board
+      }
+  }
 
   if replace(edit app.shows_help, false) { return none }
   if copy app.mode is :assembling(run) {

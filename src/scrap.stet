@@ -96,7 +96,21 @@ fn read_cells(line: Str, row: Size) -> List<Tile?> {
 pub fn Scrap.correct(edit self, column: Size, row: Size, tile: Tile?) {
   require if tile is some(char) { is_tile(char) }
 
+  claim differs_only_at(old self, self, column, row) and @rows[row][column] == tile
+
   @rows[row][column] = tile
+}
+
+// The labels, the size and every other cell are the same.
+pub spec fn differs_only_at(before: Scrap, after: Scrap, column: Int, row: Int) -> Bool {
+  after.name == before.name
+    and after.version == before.version
+    and after.source == before.source
+    and after.width == before.width
+    and after.rows.size == before.rows.size
+    and every y, cells in before.rows {
+      every x, cell in cells { (x == column and y == row) or after.rows[y][x] == cell }
+    }
 }
 
 // Returns the rows as a file of scraps would have them.
