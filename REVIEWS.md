@@ -46,3 +46,39 @@ NOTES.md names or allows each of these. I tried them, and each could hurt a user
   dropped. A file whose lines end in a bare CR, and which starts with a note, adds nothing. Neither
   gives a message.
 - **Notes that were added at the end of an exported map.txt are lost** at the next `e`.
+
+## 2027-01-07, second review, at 59e0e25
+I found no new bug. The code hasn't changed since the review above, so its two bugs are still open.
+
+### What I tried
+I looked where that review didn't, on the built program, in a terminal.
+- 180 runs of `a`, with 590 locks, on 60 generated worlds with a repeated area, three versions,
+  slips, hidden cells and rulings. The counts, groups and offsets matched a separate model of the
+  rules, and undo put every scrap back where it began.
+- A run that was stopped, started again, undone and redone, resized, or ended by a signal. Keys
+  typed ahead, a paste, Ctrl-Z at `c`'s question, and a folder that was away during a run.
+- Long lists of rulings and sources, an emptied archive, JSON's own characters in names and rows,
+  UTF-16, and odd spellings of the folder. A second window by a link to the folder, or to
+  archive.json, was refused.
+- 6,400 loose scraps, where the slowest key was `e`, at 1.2 s. With two groups of 800, in 2 versions
+  with 9 tiles, `f` took 8 s, and a slide of one over the other took under 0.1 s.
+
+### For the owner to decide
+The rules allow each of these. I saw them all, and each could hurt a user. The likeliest come first.
+- **`z` in the inspector also leaves it.** Correct a cell, press `z`, and then press Left to move
+  the cursor. The group slides instead, and `Z` then says "There's nothing to redo."
+- **`d` changes which scrap `c` corrects.** Lock A `~T?o`, B `~T*o` and C `~T#o` on one spot, and
+  select B. Then `d`, Enter, `c` and `#` fills in A's hidden cell, and leaves B's slip. The question
+  does name A, but the Sources panel doesn't mark the selected scrap.
+- **A removed scrap comes back without a word.** Start the sample, press `X` and `q`, and run the
+  same command again, with the file. There are 15 scraps again.
+- **Long names can't be told apart in the sidebar,** even at 200 columns. Scraps called
+  `Screenshot 2004-05-12 at 18.22.00.png` and `…01.png` are both "Screenshot 2004-05-12…" in
+  Sources, so it doesn't show which one has the slip. At 80 columns, a refused lock shows two such
+  names, and cuts off "is ruled out". Groups 100 to 105 were all listed as `#1…`.
+- **Labels that look the same can differ,** much as in bug 2 above. The versions `bêta` with U+00EA
+  and with `e` and U+0302 export a slip as `≠`. So do `Beta 2` with a space and with a no-break
+  space. One scrap given as `Café` in both spellings is added twice, and outvotes another.
+- **A misplaced or mistyped source is taken without a word.** `source: Bob's photo` just above
+  `scrap: B`, after a blank line, is credited to the scrap before, if that has no source. And
+  `Source:Ann` above rows that are 10 wide becomes the first row of the map.
