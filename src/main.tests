@@ -290,6 +290,18 @@ test "e doesn't overwrite a file of scraps that's called map.txt" with scenarios
   })
 }
 
+test "e doesn't overwrite notes whose title starts as an export's does" with scenarios {
+  with_machine(() => {
+    process = open("world scraps.txt")
+    title = each("LOST GAME MAPS: my notes", "LOST GAME MAP PROJECT - to do", "LOST GAME MAP")
+    notes = "{title}\nAnn has the pier shots\n"
+    write_file("world/map.txt", notes)
+    press(process, "e", "map.txt isn't an earlier export")
+    quit(process)
+    expect read_file("world/map.txt") == notes and read_file("world/sources.jsonl") is none
+  })
+}
+
 test "a second window is kept out" with scenarios {
   with_machine(() => {
     process = open("world scraps.txt")
