@@ -101,6 +101,26 @@ test "an export never replaces a file that someone else wrote" (first: u8, rest:
   expect Fs.files == before
 }
 
+test "a file that's much like an export is replaced just if its first lines are an export's" (
+  position: u8,
+  keeps_rest: Bool,
+) {
+  start_with_older_export()
+  (name, line_count) = each(("map.txt", 3), ("sources.jsonl", 1))
+  exported = io.read("world/{name}")
+
+  // Someone's own words start anywhere, and the rest of the export may follow them.
+  at = position % (exported.size + 1)
+  theirs = concat([exported[..at], "my notes", if keeps_rest { exported[at..] } else { "" }])
+  io.save("world/{name}", theirs)
+  before = copy Fs.files
+  if exported[..at].count(byte => byte == '\n') >= line_count {
+    expect try_newer_export() and on_disk() == export_of(newer())
+  } else {
+    expect not try_newer_export() and Fs.files == before
+  }
+}
+
 // The file behind the link would go stale, while the export said that it had worked.
 test "an export never replaces a link, even one to an earlier export" {
   start_with_older_export()
