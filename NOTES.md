@@ -77,7 +77,10 @@
   undone, and after Ctrl-C the archive is printed. Undo reaches back to the start of the run.
 - Only one window can have an archive open. A damaged archive is refused, and left as it is.
 - An edit to archive.json while the archive is open isn't noticed, and the next save overwrites it.
-- An export replaces the previous one, even if that's been edited below its start. It's refused if
+- A map.txt is an earlier export only if its first three lines are exactly an export's, so not if
+  they end in CR LF. A sources.jsonl is one only if its first line is a cell of region 1, in just
+  the form that an export writes.
+- An export replaces an earlier one, even if that's been edited below those lines. It's refused if
   map.txt or sources.jsonl is a link, or any other file that isn't empty.
 - If either file of an export can't be written, both stay as they were. If it's cut off while it
   swaps them in, map.txt may be missing, but is never beside other sources.

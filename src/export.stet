@@ -8,12 +8,12 @@ import ./geometry { Point, Rect }
 import ./provenance { Dispute, Source, Testimony }
 import ./scrap { Tile }
 
-// How each file starts, which tells an earlier export from someone's own file of that name.
-pub const map_start = "LOST GAME MAP"
-pub const sources_start = `{"region":1,`
+// How many lines it takes to tell an earlier export from someone's own file of that name.
+pub const heading_lines = 3
 
+// If its heading changed, no earlier export would be replaced.
 const introduction = """
-  {map_start}
+  LOST GAME MAP
 
   Each region is a group of locked scraps. Where the regions lie from each other isn't known.
   Positions are a column and a row, counted from 1. sources.jsonl traces every cell.
@@ -24,6 +24,10 @@ const introduction = """
     ≠ the versions differ
 
   """
+
+pub fn starts_as_map(heading: [Text]) -> Bool {
+  heading.join("\n") == introduction.lines()[..heading_lines].join("\n")
+}
 
 // Returns the text of map.txt.
 pub fn map_text(archive: Archive) -> Text {
@@ -125,6 +129,14 @@ data TracedVersion { version: Text, verdict: Text, tile: Tile?, sources: List<So
 
 TracedCell is Json { writes_null = true }
 TracedVersion is Json { writes_null = true }
+
+pub fn starts_as_sources(heading: [Text]) -> Bool {
+  line = heading.first() else return false
+  first = json.try_decode<TracedCell>(line) else return false
+
+  // Decoding alone would pass over a field that someone added.
+  first.region == 1 and json.encode(first) == line
+}
 
 // Returns the text of sources.jsonl, which has a line for each cell that a scrap covers.
 pub fn sources_text(board: Board) -> Text {

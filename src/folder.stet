@@ -49,16 +49,16 @@ pub fn save(folder: Path, contents: Archive) {
 }
 
 pub fn export_map(folder: Path, contents: Archive) {
-  check_replaceable(map_path(folder), "map.txt", export.map_start)
-  check_replaceable(sources_path(folder), "sources.jsonl", export.sources_start)
+  check_replaceable(map_path(folder), "map.txt", export.starts_as_map)
+  check_replaceable(sources_path(folder), "sources.jsonl", export.starts_as_sources)
   replace_export(folder, export.map_text(contents), export.sources_text(contents.board)) catch e {
     remove_drafts(folder) catch _ {}  // The next export removes them if this can't.
     fail Failure { message: "can't export: {e}" }
   }
 }
 
-fn check_replaceable(path: Path, name: LogLine, start: Str) {
-  may_replace = is_replaceable(path, start) catch e {
+fn check_replaceable(path: Path, name: LogLine, is_export: fn([Text]) -> Bool) {
+  may_replace = is_replaceable(path, is_export) catch e {
     fail Failure { message: "can't export: {e}" }
   }
 
@@ -69,10 +69,20 @@ fn check_replaceable(path: Path, name: LogLine, start: Str) {
 
 // A file may be replaced if it's missing or empty, or starts as an export does. A link may not,
 // since the file behind it would go stale.
-fn is_replaceable(path: Path, start: Str) -> Bool {
+fn is_replaceable(path: Path, is_export: fn([Text]) -> Bool) -> Bool {
   found = file_details.metadata(path, follow: false) else return true
   if found.kind is not :file { return false }
-  found.size == 0 or io.open(path).read_exact(0, start.size) == start.bytes
+  found.size == 0 or is_export(read_heading(path))
+}
+
+fn read_heading(path: Path) -> List<Text> {
+  var reader = io.reader(path), lines = List<Text>()
+  while lines.size < export.heading_lines {
+    line = reader.read_until('\n') else break
+    lines.push(line.utf8_lossy())
+  }
+
+  lines
 }
 
 // Two files can't be replaced in one step. So both are written in full first, and then the old map

@@ -109,9 +109,10 @@ test "a file that's much like an export is replaced just if its first lines are 
   (name, line_count) = each(("map.txt", 3), ("sources.jsonl", 1))
   exported = io.read("world/{name}")
 
-  // Someone's own words start anywhere, and the rest of the export may follow them.
+  // Someone's own words start anywhere, and the rest of the export may follow them. Without their
+  // quotes, they could pass for part of a name in another archive's export.
   at = position % (exported.size + 1)
-  theirs = concat([exported[..at], "my notes", if keeps_rest { exported[at..] } else { "" }])
+  theirs = concat([exported[..at], `"my notes"`, if keeps_rest { exported[at..] } else { "" }])
   io.save("world/{name}", theirs)
   before = copy Fs.files
   if exported[..at].count(byte => byte == '\n') >= line_count {
@@ -136,6 +137,36 @@ test "any earlier export is replaced" (sketches: List<Sketch>) {
   io.make_folders("world")
   export_map("world", Archive { board: board_from(sketches.first_items(3)) })
   expect try_newer_export() and on_disk() == export_of(newer())
+}
+
+test "an export that an older release wrote is replaced" {
+  io.make_folders("world")
+  io.save(
+    "world/map.txt",
+    """
+      LOST GAME MAP
+
+      Each region is a group of locked scraps. Where the regions lie from each other isn't known.
+      """
+      + each("", "\n", "\nPositions are a column and a row, counted from 1."),
+  )
+
+  io.save(
+    "world/sources.jsonl",
+    `{"region":1,"column":1,"row":1,"shows":"?","versions":[{"version":"1","verdict":"unknown",`
+      + `"tile":null,"sources":[{"scrap":"A","column":1,"row":1,"tile":null}]}]}`
+      + "\n",
+  )
+
+  expect try_newer_export() and on_disk() == export_of(newer())
+}
+
+test "someone's own sources.jsonl is kept, even if it starts with a region" {
+  start_with_older_export()
+  annotated = export.sources_text(older().board).replace(`"shows"`, `"note":"ask Ann","shows"`)
+  theirs = each(Text(`{"region":1,"note":"ask Ann"}`), annotated)
+  io.save("world/sources.jsonl", theirs)
+  expect not try_newer_export() and text_of("sources.jsonl") == theirs
 }
 
 test "whenever the power fails during a save, the older archive or the newer one opens" {
