@@ -148,6 +148,70 @@ test "a scrap that's given again is compared with the corrected one" with scenar
   })
 }
 
+// Each scrap is a name, a version and one row.
+fn write_scraps(file: Str, given: [(Str, Str, Str)]) {
+  texts = given.map(((name, version, row)) => "scrap: {name}\nversion: {version}\n{row}\n")
+  write_file(file, texts.join(""))
+}
+
+// Locks the best fit this many times, and returns the exported map.
+fn map_after_locks(file: Str, locks: Int) -> Text {
+  process = open("world {file}")
+  press(process, "f\r".repeat(locks) + "e", "Exported 1 region")
+  quit(process)
+  read_file("world/map.txt") else panic("it was exported")
+}
+
+test "a version that looks like an earlier one is that one" with scenarios {
+  with_machine(() => {
+    (first, later) = each(
+      ("1.0", "1.0\u{200b}"),
+      ("1.0", "1.0\u{feff}"),
+      ("1.0", "1.0\u{2060}"),
+      ("1.0", "1.0\u{ad}"),
+      ("Beta 2", "Beta\u{a0}2"),
+      ("Beta 2", "Beta  2"),
+      ("b\u{ea}ta", "be\u{302}ta"),
+    )
+
+    write_scraps("three.txt", [
+      ("A", first, "~T#o=SF"),
+      ("B", first, "~T#o=SF"),
+      ("C", later, "~T*o=SF"),
+    ])
+    map = map_after_locks("three.txt", 2)
+    expect map.contains("Combined map ({first})\n  1|~T#o=SF\n") and map.contains("3,1: conflict")
+  })
+}
+
+test "a version that only means the same is another one" with scenarios {
+  with_machine(() => {
+    write_scraps("three.txt", [
+      ("A", "1.0", "~T#o=SF"),
+      ("B", "1.0", "~T#o=SF"),
+      ("C", "v1.0", "~T*o=SF"),
+    ])
+    expect map_after_locks("three.txt", 2).contains("(1.0, v1.0)\n  1|~T≠o=SF\n")
+  })
+}
+
+test "a scrap gets no second vote under a name that looks like its own" with scenarios {
+  with_machine(() => {
+    write_scraps("cafe.txt", [
+      ("Caf\u{e9}", "1", "~T*o=SF"),
+      ("Cafe\u{301}", "1", "~T*o=SF"),
+      ("B", "1", "~T#o=SF"),
+    ])
+    expect map_after_locks("cafe.txt", 1).contains("1|~T!o=SF\n")
+
+    write_scraps("other.txt", [("Caf\u{e9}", "1", "~T*o=SF"), ("Cafe\u{301}", "1", "~T#o=SF")])
+    expect run_command("elsewhere other.txt") == CommandResult {
+      exit_code: 1,
+      stderr: "lostmap: other.txt: a different scrap is already called Caf\u{e9}\n",
+    }
+  })
+}
+
 test "a correction of a lock's only agreeing cell is saved, with the lock" with scenarios {
   with_machine(() => {
     write_pair("pair.txt", "T", "T")
