@@ -1,4 +1,4 @@
-import ./fixtures { board_of, locked, ruling_of }
+import ./fixtures { Small, board_of, locked, ruling_of, scrap_of }
 
 const pier = "tile: ~ blue water\nscrap: Pier\nversion: 1\nsource: \"Ann\"\n~=\n?♣\n"
 
@@ -27,6 +27,81 @@ test "a name isn't taken over by a different scrap or tile" {
   expect archive_of(pier + changed) fails Refusal { .. }
   expect archive.add(transcript.parse("tile: ~ red lava")) fails Refusal {
     reason: "the tile ~ is water, so it can't be lava",
+  }
+}
+
+// The spellings in a row look alike, and those in different rows don't.
+const spellings: [[Str; 4]; 4] = [
+  ["b\u{ea}ta 2", "be\u{302}ta 2", "be\u{200b}\u{302}ta\u{a0}2", "b\u{ea}\u{ad}ta  2\u{feff}"],
+  ["beta 2", "\u{2060} beta 2", "beta \u{200d} 2", "beta\u{3000}2 \u{200b}"],
+  ["beta2", "beta\u{200b}2", "beta2\u{fe0f}", "\u{200c}beta2\u{e0031}"],
+  ["b\u{1ec7}ta 2", "be\u{323}\u{302}ta 2", "be\u{302}\u{323}ta 2", "b\u{ea}\u{323}ta\u{2009} 2"],
+]
+
+data Label { look: Small, spelling: Small }
+data Given { name: Label, version: Label, has_slip: Bool }
+
+fn Label.spelled(self) -> Text { spellings[@look][@spelling] }
+
+fn Given.row(self) -> Text {
+  if @has_slip { "~T*" } else { "~T#" }
+}
+
+fn Given.scrap(self) -> Scrap { scrap_of(@name.spelled(), @version.spelled(), @row()) }
+
+fn Given.lines(self) -> Text {
+  "scrap: {@name.spelled()}\nversion: {@version.spelled()}\n{@row()}\n"
+}
+
+fn Label.among(self, earlier: [Label]) -> Label {
+  if earlier.has(self) { self } else { earlier.first_where(label => label.look == @look) else self }
+}
+
+// Returns the scraps that there should be after a file is added, or none if it should be refused.
+fn after_adding(take kept: List<Given>, file: [Given]) -> List<Given>? {
+  for given in file {
+    name = given.name.among(kept.map(each => each.name))
+    meant = Given { ..given, name, version: given.version.among(kept.map(each => each.version)) }
+    if kept.has(meant) { continue }
+    if kept.any(each => each.name == name) { return none }
+    kept.push(meant)
+  }
+
+  kept
+}
+
+fn extra_spellings(labels: [Text]) -> List<Int> {
+  spellings.map(row => max(row.count(spelling => labels.any(label => label == spelling)) - 1, 0))
+}
+
+fn look_alikes(board: Board) -> (List<Int>, List<Int>) {
+  (
+    extra_spellings(board.pieces.map(piece => piece.scrap.name)),
+    extra_spellings(board.pieces.map(piece => piece.scrap.version)),
+  )
+}
+
+test "adding scraps never makes a second name or version that looks like another" (
+  saved: List<Given>,
+  files: List<List<Given>>,
+) {
+  // An archive from an older release may have any spellings.
+  var kept = Map.of(saved.first_items(4), given => (given.name, given)).values()
+  var board = Board.new()
+  board.add(kept.map(given => given.scrap()))
+  var archive = decode(Archive { board }.encode())
+  for drawn in files.first_items(8) {
+    file = drawn.first_items(3)
+    parsed = transcript.parse(file.map(given => given.lines()).join(""))
+    if after_adding(kept, file) is some(expected) {
+      expect archive.add(parsed) succeeds
+      kept = expected
+    } else {
+      expect archive.add(parsed) fails Refusal { .. }
+    }
+
+    expect look_alikes(archive.board) == look_alikes(board)
+    expect archive.board.pieces.map(piece => piece.scrap.value) == kept.map(given => given.scrap())
   }
 }
 
