@@ -19,6 +19,7 @@
    ruling back.
 9. `a` locks only fits that are sure at that moment, and never bends or splits a group.
 10. A correction changes one cell of one scrap, and moves nothing.
+11. Adding scraps never makes a second name or version that looks like another.
 
 ## Other rules
 - The tile that most scraps of a version show goes on that version's map, and the dispute stays on
@@ -30,6 +31,11 @@
 - In the view of one version, a cell that only other versions cover is shaded, and left blank.
 - Versions are compared as text, so `1.0` and `v1.0` are different versions. Spaces of any kind
   around a name, a version or a source in a file are dropped.
+- For names and versions that look alike, the invisible characters are the soft hyphen and Unicode's
+  default ignorable ones of no width, and encodings are the same if their NFC forms are. Sources and
+  tiles' names are compared exactly.
+- A name, version or source with a tab, another control character or a mark of text direction is
+  refused, even if it looks like an earlier one.
 - A fit's score adds the weight of each tile that agrees, in any versions, and takes off 40 for a
   conflict and 20 for a difference between versions. A tile that fills 70% of the known cells weighs
   2, and one that fills 0.1% weighs 307.

@@ -4,6 +4,7 @@ import ./board { Board, Coordinate, Piece, Ruling }
 import ./geometry { Point }
 import ./legend { Legend }
 import ./scrap { Scrap }
+import ./spelling { Spellings }
 import ./transcript { Transcript }
 
 pub data Archive { board: Board = Board.new(), legend: Legend = Legend.new() }
@@ -14,8 +15,11 @@ pub data Refusal { reason: Text }
 pub fn Archive.add(edit self, transcript: Transcript) {
   for entry in transcript.tiles { add_tile(edit @legend, entry) }
 
+  var names = Spellings.of(@board.pieces.map(piece => piece.scrap.name))
+  var versions = Spellings.of(@board.pieces.map(piece => piece.scrap.version))
   var added = Map<Text, Scrap>()
-  for scrap in transcript.scraps {
+  for given in transcript.scraps {
+    scrap = given.relabeled(names.settle(given.name), versions.settle(given.version))
     known = @board.pieces.first_where(piece => piece.scrap.name == scrap.name)
     if known is some(piece) and piece.scrap.value == scrap { continue }
 
@@ -81,7 +85,8 @@ pub fn Archive.encode(self) -> Text {
   json.pretty(json.encode(Saved { tiles, scraps, rulings })) + "\n"
 }
 
-// The file may have been edited by hand, so it's held to the same rules as new scraps are.
+// The file may have been edited by hand, so it's held to the same rules as new scraps are. But
+// names or versions that look alike stay apart, since an older release may have saved them so.
 pub fn decode(bytes: [u8]) -> Archive {
   saved = json.decode_saved<Saved>(bytes) catch e { fail Refusal { reason: "{e}" } }
   var known = Legend.new()

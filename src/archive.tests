@@ -105,6 +105,23 @@ test "adding scraps never makes a second name or version that looks like another
   }
 }
 
+test "an archive that has two spellings keeps them apart, and an exact match wins" {
+  var board = Board.new()
+  board.add([
+    scrap_of("Caf\u{e9}", "1\u{200b}", "~T*o=SF"),
+    scrap_of("Cafe\u{301}", "1", "~T*o=SF"),
+    scrap_of("B", "1", "~T#o=SF"),
+  ])
+
+  var archive = decode(Archive { board }.encode())
+  archive.add(transcript.parse("scrap: Cafe\u{301}\nversion: 1\n~T*o=SF"))
+  expect archive.board == board
+
+  // A third spelling is the earliest one.
+  archive.add(transcript.parse("scrap: Cafe\u{301}\u{2060}\nversion: 1\u{2060}\n~T*o=SF"))
+  expect archive.board == board
+}
+
 test "an archive reads back with its tiles, scraps, positions and groups" {
   var archive = Archive { board: locked([("1", "ab", -7, 3), ("2", "b?", -6, 3)]) }
   archive.add(transcript.parse(pier))

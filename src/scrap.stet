@@ -92,6 +92,12 @@ fn read_cells(line: Str, row: Size) -> List<Tile?> {
   cells
 }
 
+pub fn Scrap.relabeled(self, name: Str, version: Str) -> Scrap {
+  require [name, version].all(label => not label.is_blank() and is_printable(label))
+
+  Scrap { ..self, name, version }
+}
+
 // The column and row count from 0.
 pub fn Scrap.correct(edit self, column: Size, row: Size, tile: Tile?) {
   require if tile is some(char) { is_tile(char) }
