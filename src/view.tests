@@ -515,6 +515,30 @@ test "a correction changes the weights and the fits, and keeps the rulings" {
   expect type_keys(edit app, "\x1bf").contains("Nothing fits it yet.")
 }
 
+// Each scrap agrees with the next in one cell.
+fn chain() -> App {
+  App.new(locked([("1", "~T#", 0, 0), ("1", "#oS", 2, 0), ("1", "S==", 4, 0)]), Legend.new())
+}
+
+test "a cell that holds its group together can't be corrected" {
+  var app = chain(), expected = chain()
+  refusal = "That cell holds the group together. Unlock A first."
+  expect type_keys(edit app, "ilc" + each("*", "?")).contains(refusal)
+  _ = type_keys(edit expected, "il")
+  expected.say(refusal)
+  expect app == expected
+
+  expect type_keys(edit app, "hhc*").contains("Corrected A at 1,1 from ~ to *.")
+  _ = type_keys(edit app, "\x1b\t\tX")
+  expect app.message == "Removed C." and app.board.groups() == [[0, 1]]
+}
+
+test "X reports a split, as u does" {
+  var app = chain()
+  (key, verb) = each(("u", "Unlocked"), ("X", "Removed"))
+  expect type_keys(edit app, "\t{key}").contains("{verb} B. The rest came apart into 2 groups.")
+}
+
 test "a run of slides is undone in one step, and can be redone" {
   var app = three_strips()
   _ = type_keys(edit app, "lll\tjjz")
