@@ -78,9 +78,18 @@ pub fn sound_board_from(sketches: [Sketch]) -> Board {
   held_by_evidence(board_from(sketches).pieces)
 }
 
+// Makes the same scraps, but locks them wherever they overlap, as an older release could save them.
+pub fn older_board_from(sketches: [Sketch]) -> Board {
+  pieces = board_from(sketches).pieces
+  regrouped(pieces, model.grouping_by_overlap(pieces))
+}
+
 fn held_by_evidence(pieces: [Piece]) -> Board {
-  firsts = model.grouping_by_evidence(pieces)
-  Board.of(List.filled_by(pieces.size, index => Piece { ..pieces[index], group: firsts[index] }))
+  regrouped(pieces, model.grouping_by_evidence(pieces))
+}
+
+fn regrouped(pieces: [Piece], groups: [Size]) -> Board {
+  Board.of(List.filled_by(pieces.size, index => Piece { ..pieces[index], group: groups[index] }))
 }
 
 // Eighty tiles, all different.

@@ -1,7 +1,9 @@
 // These tests press the keys with no screen, so they can afford long sessions on many boards.
 import ./archive
 import ./board { Board }
-import ./fixtures { Sketch, Strip, board_from_strips, board_of, positions, sound_board_from, west }
+import ./fixtures {
+  Sketch, Strip, board_from_strips, board_of, older_board_from, positions, sound_board_from, west,
+}
 import ./legend { Legend }
 import ./model
 
@@ -55,14 +57,9 @@ fn type_keys(edit app: App, typed: Str) {
   }
 }
 
-fn expect_to_reopen(app: App, start: Board) {
+fn expect_to_reopen(app: App) {
   pieces = app.board.pieces
-  expect model.grouping(pieces) == model.grouping_by_overlap(pieces)
-
-  // Only a correction can leave a lock without a cell that agrees.
-  if pieces.all(piece => start.pieces.any(original => original.scrap == piece.scrap)) {
-    expect model.grouping(pieces) == model.grouping_by_evidence(pieces)
-  }
+  expect model.grouping(pieces) == model.grouping_by_evidence(pieces)
 
   reopened = archive.decode(app.archive().encode()).board
   expect reopened.pieces.map(piece => piece.scrap) == pieces.map(piece => piece.scrap)
@@ -85,16 +82,70 @@ fn app_from(sketches: [Sketch], is_in_corner: Bool) -> App {
   App.new(if is_in_corner { in_corner(board) } else { board }, Legend.new())
 }
 
-test "whatever is typed, the archive opens again as it was" (
+test "whatever is typed, agreeing cells hold each group, and the archive opens as it was" (
   sketches: List<Sketch>,
   is_in_corner: Bool,
   steps: List<Step>,
 ) {
   var app = app_from(sketches, is_in_corner)
-  start = copy app.board
   for step in steps.first_items(40) {
     type_keys(edit app, step.keys)
-    expect_to_reopen(app, start)
+    expect_to_reopen(app)
+  }
+}
+
+// Most of these scraps are in one group, which agreeing cells may not hold together.
+fn crowded_app(sketches: [Sketch], selected: u8) -> App {
+  crowd = sketches.first_items(6).map(sketch => Sketch { ..sketch, group: sketch.group / 3 })
+  var app = App.new(older_board_from(crowd), Legend.new())
+  app.selected = selected % crowd.size
+  app
+}
+
+test "a correction is refused exactly when it would break a chain of agreeing cells" (
+  first: [Sketch; 3],
+  rest: List<Sketch>,
+  selected: u8,
+) {
+  start = crowded_app(first + rest, selected)
+  piece = start.piece()
+  for at in 0..6 {
+    for tile in ".TA?".chars {
+      (column, row) = (at % piece.scrap.width, at / piece.scrap.width)
+      var wanted = copy start.board.pieces, app = copy start
+      wanted[start.selected].scrap.edit_value(scrap => {
+        scrap.correct(column, row, if tile == '?' { none } else { tile })
+      })
+
+      cursor = Point { x: piece.x + column, y: piece.y + row }
+      app.mode = :inspecting(cursor)
+      type_keys(edit app, "c{tile}")
+      expect app.mode == :inspecting(cursor)
+      if model.breaks_a_chain(start.board.pieces, wanted) {
+        expect app.board == start.board and app.history == start.history
+        expect app.message == "That cell holds the group together. Unlock {piece.scrap.name} first."
+      } else {
+        expect app.board.pieces == wanted
+      }
+    }
+  }
+}
+
+test "u and X say how many groups the rest came apart into" (
+  first: [Sketch; 3],
+  rest: List<Sketch>,
+  selected: u8,
+) {
+  var app = crowded_app(first + rest, selected)
+  leaving = copy app.piece()
+  mates = app.board.pieces.filter(piece => piece.group == leaving.group and piece != leaving)
+  type_keys(edit app, each("u", "X"))
+  left = app.board.pieces.filter(piece => mates.any(mate => mate.scrap == piece.scrap))
+  parts = Set.of(left.map(piece => piece.group)).size
+  if parts > 1 {
+    expect app.message.ends_with("{leaving.scrap.name}. The rest came apart into {parts} groups.")
+  } else {
+    expect not app.message.contains("apart")
   }
 }
 
@@ -188,8 +239,7 @@ test "a does what f and Enter would, for as long as the plain model's first fit 
   rest: List<Strip>,
   preparation: List<Step>,
 ) {
-  original = board_from_strips([first] + rest.first_items(4))
-  var app = App.new(original, Legend.new())
+  var app = App.new(board_from_strips([first] + rest.first_items(4)), Legend.new())
   type_keys(edit app, preparation.first_items(3).map(step => step.keys).join("") + "\x1b\x1b")
   if app.board.pieces.is_empty() { return }
 
@@ -204,7 +254,7 @@ test "a does what f and Enter would, for as long as the plain model's first fit 
 
   type_keys(edit app, "a")
   expect app.board == by_hand.board
-  expect_to_reopen(app, original)
+  expect_to_reopen(app)
   if locks == 0 {
     expect app.message == "No fit is sure." and app.history == by_hand.history
   } else {

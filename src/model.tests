@@ -195,6 +195,18 @@ pub fn grouping_by_evidence(pieces: [Piece]) -> List<Size> {
   firsts
 }
 
+// Returns whether a chain of agreeing cells joined two locked scraps before, and none does after.
+pub fn breaks_a_chain(before: [Piece], after: [Piece]) -> Bool {
+  (was, now) = (grouping_by_evidence(before), grouping_by_evidence(after))
+  for a in 0..before.size {
+    for b in 0..a {
+      if was[a] == was[b] and now[a] != now[b] { return true }
+    }
+  }
+
+  false
+}
+
 // Returns the grouping that's left if any cell that two scraps cover holds them together.
 pub fn grouping_by_overlap(pieces: [Piece]) -> List<Size> {
   var firsts: List<Size> = List.filled_by(pieces.size, index => index)
