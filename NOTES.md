@@ -1,11 +1,7 @@
 # Notes
 
 ## Open questions
-- **What if a correction takes away the last agreeing cell that joins two parts of a group?** Here
-  they stay locked, and rule 7 says that the archive has to open again. So a saved group now only
-  has to hold together by overlaps, and a hand edit that leaves it so is no longer called damage.
-- **Should such parts stay locked when another scrap of their group is unlocked or removed?** Here
-  they come apart, since only agreeing cells hold the rest together, as before.
+None.
 
 ## Rules that must always hold
 1. A cell that was hidden in a screenshot never counts as agreement or as conflict.
@@ -20,6 +16,8 @@
 9. `a` locks only fits that are sure at that moment, and never bends or splits a group.
 10. A correction changes one cell of one scrap, and moves nothing.
 11. Adding scraps never makes a second name or version that looks like another.
+12. If agreeing cells hold every group together when I open the archive, they still do whatever I
+    press.
 
 ## Other rules
 - The tile that most scraps of a version show goes on that version's map, and the dispute stays on
@@ -64,7 +62,8 @@
 - When a fit is taken, the group with fewer scraps moves, and any group in its way is set aside.
 - A lock needs at least one known cell that agrees, so scraps that only touch can't be locked.
   Conflicts don't stop a lock. Each lock joins two groups.
-- Unlocking or removing a scrap splits the rest of its group wherever no agreeing cell joins it.
+- Unlocking or removing a scrap splits the rest of its group wherever no agreeing cell joins it, even
+  if none did before. `u` and `X` then both say how many groups it came apart into.
 - The record of disagreements covers locked scraps only. The canvas marks loose overlaps too.
 - A scrap's rows all have the same width, and have no other lines between them.
 - A line that starts with `note:`, `tile:`, `scrap:`, `version:` or `source:` is never a row.

@@ -1,6 +1,6 @@
 // The state of the interface, and what the archivist can do to it. There are no ports here.
 import ./archive { Archive }
-import ./board { Board, OffCanvas, Piece, RuledOut, keeps_locks, keeps_offsets }
+import ./board { Board, BreaksChain, OffCanvas, Piece, RuledOut, keeps_locks, keeps_offsets }
 import ./fit { Fit }
 import ./geometry { Point }
 import ./history { History, Snapshot }
@@ -279,16 +279,21 @@ pub fn App.unlock(edit self) {
 
   groups_before = @board.groups().size
   @board.unlock(@selected)
-  parts = @board.groups().size - groups_before
   @say("Unlocked {@piece().scrap.name}.")
-  if parts > 1 { @message.add(" The rest came apart into {parts} groups.") }
+  @report_split(@board.groups().size - groups_before)
 }
 
 pub fn App.remove(edit self) {
   @say("Removed {@piece().scrap.name}.")
+  other_groups = @board.groups().size - 1
   @board.remove(@selected)
+  @report_split(@board.groups().size - other_groups)
   @rarity = Rarity.new(@board)
   if @selected > 0 { @selected -= 1 }
+}
+
+fn App.report_split(edit self, parts: Int) {
+  if parts > 1 { @message.add(" The rest came apart into {parts} groups.") }
 }
 
 pub fn App.show_next_version(edit self) {
@@ -323,7 +328,10 @@ pub fn App.correct(edit self, cursor: Point, typed: Char) {
   if not transcript.allows_cell(typed) { return @say(not_a_tile_message) }
 
   tile: Tile? = if typed == unknown_mark { none } else { typed }
-  @board.correct(@selected, cursor, tile)
+  @board.correct(@selected, cursor, tile) catch BreaksChain {} {
+    return @say("That cell holds the group together. Unlock {@piece().scrap.name} first.")
+  }
+
   @rarity = Rarity.new(@board)
   @say("Corrected {@describe_cell(cursor)} from {previous} to {typed}.")
 }

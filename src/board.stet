@@ -68,7 +68,7 @@ pub fn Board.new() -> Board { Board {} }
 pub data Scattered { group: Int }
 
 // Makes a board from pieces that were saved, if each of their groups holds together. An overlap is
-// enough for that, since a correction may have taken away the cell that a lock agreed on.
+// enough for that, since an older release let a correction take away a lock's last agreeing cell.
 pub fn Board.of(take pieces: List<Piece>) -> Board {
   board = Board { pieces }
   for members in board.groups() {
@@ -360,9 +360,40 @@ fn agree_somewhere(a: Piece, b: Piece) -> Bool {
   false
 }
 
-// Changes a piece's cell at this point, which has to be in its area. The piece stays locked, even
-// if no cell agrees any more.
+pub data BreaksChain {}
+
+// Changes a piece's cell at this point, which has to be in its area.
 pub fn Board.correct(edit self, index: Size, point: Point, tile: Tile?) {
+  require index < @pieces.size
+
+  claim changes_only_cell(old @pieces, @pieces, index, point) and @rulings == old @rulings
+  claim fails == (old self).would_break_chain(index, point, tile)
+  claim if succeeds { @pieces[index].tile_at(point) == tile } else { identical(self, old self) }
+
+  if @would_break_chain(index, point, tile) { fail BreaksChain {} }
+  @set_cell(index, point, tile)
+}
+
+// Returns whether two locked scraps that a chain of agreeing cells joins would have no such chain
+// after this correction. Counting the clusters wouldn't tell, since it may also join two of them.
+pub fn Board.would_break_chain(self, index: Size, point: Point, tile: Tile?) -> Bool {
+  var after = copy self
+  after.set_cell(index, point, tile)
+  members = @members(@pieces[index].group)
+  unlinked = members.filter(mate => {
+    agree_somewhere(@pieces[index], @pieces[mate])
+      and not agree_somewhere(after.pieces[index], after.pieces[mate])
+  })
+
+  // Most corrections lose no link, and a large group takes a while to search.
+  if unlinked.is_empty() { return false }
+
+  after.clusters(members, agree_somewhere).any(cluster => {
+    cluster.has(index) and not unlinked.all(mate => cluster.has(mate))
+  })
+}
+
+fn Board.set_cell(edit self, index: Size, point: Point, tile: Tile?) {
   require index < @pieces.size
 
   claim changes_only_cell(old @pieces, @pieces, index, point) and @rulings == old @rulings

@@ -106,15 +106,32 @@ test "a corrected board is as if its scrap had been typed that way" (
   Sketch { x, y, is_tall, .. } = sketches[index]
   width = if is_tall { 2 } else { 3 }
   tiles: [Tile?; 4] = ['.', 'T', 'A', none]
-  board.correct(index, Point { x: x + at % width, y: y + at / width }, tiles[tile])
-
+  point = Point { x: x + at % width, y: y + at / width }
+  before = copy board
   sketches[index].cells[at] = tile
-  expect board == board_from(sketches)
+  retyped = board_from(sketches)
+  if model.breaks_a_chain(before.pieces, retyped.pieces) {
+    expect board.correct(index, point, tiles[tile]) fails BreaksChain {}
+    expect board == before
+  } else {
+    board.correct(index, point, tiles[tile])
+    expect board == retyped
+  }
 }
 
-test "a lock that's lost its last agreeing cell holds until a scrap leaves the group" {
-  var board = locked([("1", "ab", 0, 0), ("1", "bc", 1, 0), ("1", "cd", 2, 0)])
-  board.correct(0, Point { x: 1, y: 0 }, 'X')
+test "two scraps may lose their last agreeing cell, if a third still joins them" {
+  var board = locked([("1", "ab", 0, 0), ("1", "bc", 1, 0), ("1", "a?c", 0, 0)])
+  expect board.correct(0, Point { x: 1, y: 0 }, 'X') succeeds
+}
+
+test "a correction can't trade one chain for another" {
+  var board = locked([("1", "ab", 0, 0), ("1", "bc", 1, 0), ("1", "Xd", 1, 0)])
+  expect board.correct(0, Point { x: 1, y: 0 }, 'X') fails BreaksChain {}
+}
+
+test "a lock with no agreeing cell holds until a scrap leaves the group" {
+  var board = locked([("1", "aX", 0, 0), ("1", "bc", 1, 0), ("1", "cd", 2, 0)])
+  board.correct(0, Point { x: 1, y: 0 }, 'Y')
   expect board.groups() == [[0, 1, 2]]
   board.unlock(2)
   expect board.groups() == [[0], [1], [2]]

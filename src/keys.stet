@@ -29,14 +29,17 @@ pub fn press(edit app: App, key: Key, mods: Mods) -> Request? {
     or (key is :enter and old app.mode is :listing_rulings(_))
     or (old app.board.rulings).is_prefix_of(app.board.rulings)
 
-  // An answer that a file allows becomes the cell, and any other changes nothing. None quits.
+  // An answer that a file allows becomes the cell, unless it would break a chain of agreeing cells.
+  // Any other changes nothing. None quits.
   claim if old app.mode is :correcting(cursor) and not old app.shows_help {
     result is none
-      and if key is :char(typed) and transcript.allows_cell(typed) {
-        app.piece().tile_at(cursor) == if typed == '?' { none } else { some(typed) }
-      } else {
-        app.board == old app.board
-      }
+      and if key is :char(typed)
+          and transcript.allows_cell(typed)
+          and not (old app.board).would_break_chain(old app.selected, cursor, cell_for(typed)) {
+            app.piece().tile_at(cursor) == cell_for(typed)
+          } else {
+            app.board == old app.board
+          }
   }
 
   if replace(edit app.shows_help, false) { return none }
@@ -72,6 +75,10 @@ pub fn press(edit app: App, key: Key, mods: Mods) -> Request? {
 
   app.follow(previous_focus)
   if rules_out { :search } else { none }
+}
+
+spec fn cell_for(typed: Char) -> Char? {
+  if typed == '?' { none } else { some(typed) }
 }
 
 // Every change to the board passes through here, so that it's whole and can be undone.

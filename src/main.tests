@@ -212,20 +212,22 @@ test "a scrap gets no second vote under a name that looks like its own" with sce
   })
 }
 
-test "a correction of a lock's only agreeing cell is saved, with the lock" with scenarios {
+test "a correction is saved with its lock, whose last agreeing cell stays" with scenarios {
   with_machine(() => {
-    write_pair("pair.txt", "T", "T")
+    write_pair("pair.txt", "~T", "~T")
     process = open("world pair.txt")
     press(process, "f\r", "Locked to B.")
     scenarios.wait(1s)
     tile = each("q", "?")
-    press(process, "ic{tile}", "Corrected A at 1,1")
+    press(process, "ic{tile}", "Corrected A at 2,1")
+    press(process, "hc{tile}", "That cell holds the group together.")
     scenarios.wait(1s)
     scenarios.power_loss()
 
     reopened = open("world")
     press(reopened, "", "2 scraps in 1 group")
-    press(reopened, "icT", "Corrected A at 1,1 from {tile} to T.")
+    press(reopened, "icT", "Corrected A at 2,1 from {tile} to T.")
+    press(reopened, "hc~", "Nothing changed.")
     quit(reopened)
   })
 }
