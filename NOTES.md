@@ -10,7 +10,7 @@ None.
 4. Moving a group keeps every offset within it exactly, and moves nothing else.
 5. Any cell of the exported map can be traced to its sources, even those that were outvoted.
 6. A rare tile counts for more in a suggestion than endless grass.
-7. My work is never lost: the archive opens as I left it.
+7. My work is never lost: the archive opens as I left it, even if an older release saved it.
 8. Two scraps are never suggested or locked at an offset that I've ruled out, until I take the
    ruling back.
 9. `a` locks only fits that are sure at that moment, and never bends or splits a group.
@@ -64,6 +64,8 @@ None.
   Conflicts don't stop a lock. Each lock joins two groups.
 - Unlocking or removing a scrap splits the rest of its group wherever no agreeing cell joins it, even
   if none did before. `u` and `X` then both say how many groups it came apart into.
+- The warning that no agreeing cells join two scraps stays until the first key. It names one pair:
+  the earliest added scrap of the largest such group, and the earliest that no chain joins to it.
 - The record of disagreements covers locked scraps only. The canvas marks loose overlaps too.
 - A scrap's rows all have the same width, and have no other lines between them.
 - A line that starts with `note:`, `tile:`, `scrap:`, `version:` or `source:` is never a row.

@@ -65,6 +65,11 @@ pub fn App.new(take board: Board, take legend: Legend) -> App {
   rarity = Rarity.new(board)
   var app = App { board, legend, rarity }
   app.follow(none)
+  if app.board.unjoined_pair() is some((first, second)) {
+    (a, b) = (app.board.pieces[first].scrap, app.board.pieces[second].scrap)
+    app.say("No agreeing cells join {a.name} and {b.name}.")
+  }
+
   app
 }
 

@@ -80,6 +80,17 @@ pub fn Board.of(take pieces: List<Piece>) -> Board {
   board
 }
 
+// Returns two locked pieces that no chain of agreeing cells joins, if there are any: a group's
+// earliest, and the earliest that's cut off from it.
+pub fn Board.unjoined_pair(self) -> (Size, Size)? {
+  for members in @groups() {
+    firsts = @clusters(members, agree_somewhere).filter_map(cluster => cluster.min()).sorted()
+    if firsts is [first, second, ..] { return (first, second) }
+  }
+
+  none
+}
+
 // Lays scraps out below everything else, each by itself.
 pub fn Board.add(edit self, scraps: [Scrap]) {
   // What's there stays as it is, and each new scrap is locked to nothing.

@@ -60,12 +60,21 @@ test "after an unlock, the scraps that still hold together stay locked" (sketche
   }
 }
 
-test "saved pieces are taken exactly when their groups hold together" (sketches: List<Sketch>) {
+test "saved pieces pass exactly when agreeing cells hold their groups, and open if overlaps do" (
+  sketches: List<Sketch>,
+) {
   pieces = board_from(sketches.first_items(5)).pieces
-  if model.grouping(pieces) == model.grouping_by_overlap(pieces) {
-    expect Board.of(pieces).pieces == pieces
-  } else {
+  (groups, chains) = (model.grouping(pieces), model.grouping_by_evidence(pieces))
+  if groups != model.grouping_by_overlap(pieces) {
     expect Board.of(pieces) fails Scattered { .. }
+    return
+  }
+
+  board = Board.of(pieces)
+  expect board.pieces == pieces
+  expect (board.unjoined_pair() is none) == (groups == chains)
+  if board.unjoined_pair() is some((a, b)) {
+    expect groups[a] == groups[b] and chains[a] != chains[b]
   }
 }
 

@@ -66,6 +66,7 @@ fn expect_to_reopen(app: App) {
   expect positions(reopened) == positions(app.board)
   expect model.grouping(reopened.pieces) == model.grouping(pieces)
   expect reopened.rulings == app.board.rulings
+  expect App.new(reopened, Legend.new()).message == ""
 }
 
 // In a corner of the canvas, a slide, a fit or a tidy may be refused halfway.

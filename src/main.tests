@@ -232,6 +232,43 @@ test "a correction is saved with its lock, whose last agreeing cell stays" with 
   })
 }
 
+// Writes an archive as an older release saved it, after A's `#` was corrected to `*`.
+fn write_unjoined_pair(b_x: Int) {
+  a = `{"name":"A","version":"1","source":"","x":0,"y":0,"group":1,"rows":["~T*"]}`
+  b = `{"name":"B","version":"1","source":"","x":` + "{b_x}" + `,"y":0,"group":1,"rows":["#oS"]}`
+  write_file("world/archive.json", `{"tiles":[],"scraps":[` + "{a},{b}" + `],"rulings":[]}`)
+}
+
+test "a group that only an overlap holds opens with a warning, until it's mended" with scenarios {
+  with_machine(() => {
+    write_unjoined_pair(2)
+    process = open("world")
+    press(process, "", "No agreeing cells join A and B.")
+    expect screen(process).contains("2 scraps in 1 group") and screen(process).contains("~ T !!o S")
+    press(process, "ihc=", "Corrected A at 1,1 from ~ to =.")
+    quit(process)
+
+    unmended = open("world")
+    press(unmended, "", "No agreeing cells join A and B.")
+    press(unmended, "ilc#", "Corrected A at 3,1 from * to #.")
+    quit(unmended)
+
+    mended = open("world")
+    expect screen(mended).contains("= T # o S") and not screen(mended).contains("No agreeing")
+    quit(mended)
+  })
+}
+
+test "a group whose scraps lie apart or only touch is damage" with scenarios {
+  with_machine(() => {
+    write_unjoined_pair(each(3, 4))
+    expect run_command("world") == CommandResult {
+      exit_code: 1,
+      stderr: "lostmap: archive.json is damaged: the scraps of group 1 don't hold together\n",
+    }
+  })
+}
+
 test "a tile's name is kept, even if it comes with no scraps" with scenarios {
   with_machine(() => {
     quit(open("world scraps.txt"))

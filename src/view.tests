@@ -539,6 +539,13 @@ test "X reports a split, as u does" {
   expect type_keys(edit app, "\t{key}").contains("{verb} B. The rest came apart into 2 groups.")
 }
 
+test "the warning names two locked scraps that no chain joins, and hidden cells make no chain" {
+  var board = locked([("1", "ab", 0, 0), ("1", "cd?", 2, 0), ("1", "bc", 1, 0), ("1", "?e", 4, 0)])
+  board.add([scrap_of("Loose", "1", "z")])
+  var app = App.new(board, Legend.new())
+  expect type_keys(edit app, "").contains("No agreeing cells join A and D.")
+}
+
 test "a run of slides is undone in one step, and can be redone" {
   var app = three_strips()
   _ = type_keys(edit app, "lll\tjjz")
