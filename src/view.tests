@@ -400,6 +400,23 @@ test "the chosen disagreement is highlighted" {
   expect highlighted.contains("#1 3,1") and not highlighted.contains("#1 2,1")
 }
 
+fn hidden_and_mistyped() -> App {
+  App.new(locked([("1", "~T?o", 0, 0), ("1", "~T*o", 0, 0), ("1", "~T#o", 0, 0)]), Legend.new())
+}
+
+test "d keeps the mistyped scrap selected, so that c corrects it" {
+  var app = hidden_and_mistyped()
+  expect type_keys(edit app, "\td\rc#").contains("Corrected B at 3,1 from * to #.")
+  expect app.board.pieces[0].scrap.lines() == ["~T?o"]
+}
+
+test "d selects another scrap only if the selected one shows no tile there" {
+  var app = hidden_and_mistyped()
+  (typed, name) = each(("d", "B"), ("\t\td", "C"))
+  _ = type_keys(edit app, typed)
+  expect app.piece().scrap.name == name
+}
+
 const slip: [(Str, Str, Int, Int)] = [("1", "~T#o", 0, 0), ("1", "~T*o", 0, 0)]
 const loose_slip: [(Str, Str, Int, Int)] = [("1", "~T#o", 0, 0), ("1", "~T*o", 0, 5)]
 
