@@ -150,6 +150,28 @@ test "u and X say how many groups the rest came apart into" (
   }
 }
 
+test "each disagreement selects a scrap that has a say in it, and keeps one that has" (
+  first: [Sketch; 3],
+  rest: List<Sketch>,
+  selected: u8,
+  moves: List<u8>,
+) {
+  var app = crowded_app(first + rest, selected)
+  pieces = copy app.board.pieces
+  for key in ["d"] + moves.first_items(10).map(move => ["j", "k", "\t", "J", "l"][move % 5]) {
+    before = app.selected
+    type_keys(edit app, key)
+    :reviewing(review) = app.mode else return
+    dispute = review.dispute()
+    group = pieces[dispute.readings[0].piece].group
+    witnesses = model.sightings(pieces)
+      .filter(seen => (seen.group, seen.x, seen.y) == (group, dispute.point.x, dispute.point.y))
+      .map(seen => seen.piece)
+
+    expect app.selected == if witnesses.has(before) { before } else { witnesses[0] }
+  }
+}
+
 test "whatever is typed, nothing that's ruled out is suggested or locked" (
   sketches: List<Sketch>,
   steps: List<Step>,
