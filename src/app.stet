@@ -353,8 +353,10 @@ pub fn App.review(edit self) {
   @show_dispute(Review { disputes: Frozen.of(disputes), chosen: 0 })
 }
 
+// The selected scrap is the one that `c` corrects, so it changes only if it has no say here.
 pub fn App.show_dispute(edit self, take review: Review) {
-  @selected = review.dispute().readings[0].piece
+  witnesses = review.dispute().readings.filter(reading => reading.tile is not none)
+  if not witnesses.any(reading => reading.piece == @selected) { @selected = witnesses[0].piece }
   @mode = :reviewing(review)
 }
 

@@ -131,8 +131,9 @@ fn show_testimony(app: App, testimony: Testimony) {
   tile = if testimony.verdict.tile() is some(tile) { "{app.legend.describe(tile)}, " } else { "" }
   ui.text("{testimony.version}: {tile}{verdict}", style: Style { bold: true })
   for source in testimony.sources {
+    marker = if source.scrap == app.piece().scrap.name { ">" } else { " " }
     ui.row(gap: 1, () => {
-      ui.label(" {source.tile else scrap.unknown_mark}")
+      ui.label("{marker}{source.tile else scrap.unknown_mark}")
       ui.label(source.scrap, width: :fill)
       ui.label("{source.column},{source.row}", style: muted)
     })

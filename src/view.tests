@@ -153,9 +153,10 @@ test "the list of fits marks a single conflict or change" {
 
 fn app_of_rows(rows: [Text]) -> App { App.new(rows_of(rows), Legend.new()) }
 
-// Returns the lines of the sidebar's top panel, with single spaces.
-fn listed(screen: Str) -> List<Text> {
-  lines = screen.lines()[1..]
+// Returns the lines of the sidebar's top panel, or those below some text, with single spaces.
+fn listed(screen: Str, below: Str = "╭") -> List<Text> {
+  (_, rest) = screen.cut_text(below)
+  lines = (rest else panic("the screen has that text")).lines()[1..]
   end = lines.find_where(line => not line.contains("││")) else panic("the panel has an end")
   lines[..end]
     .map(line => line.split_text("│").list()[3].words().list().join(" "))
@@ -417,6 +418,18 @@ test "d selects another scrap only if the selected one shows no tile there" {
   expect app.piece().scrap.name == name
 }
 
+test "the sources mark the selected scrap, and no other" {
+  var app = hidden_and_mistyped()
+  (typed, expected) = each(
+    ("\td", "? A 3,1; >* B 3,1; # C 3,1"),
+    ("\td\r", "? A 3,1; >* B 3,1; # C 3,1"),
+    ("\td\r\rc", "? A 3,1; * B 3,1; ># C 3,1"),
+    ("i", ">? A 3,1; * B 3,1; # C 3,1"),
+  )
+
+  expect listed(type_keys(edit app, typed), below: "1: tied").join("; ") == expected
+}
+
 const slip: [(Str, Str, Int, Int)] = [("1", "~T#o", 0, 0), ("1", "~T*o", 0, 0)]
 const loose_slip: [(Str, Str, Int, Int)] = [("1", "~T#o", 0, 0), ("1", "~T*o", 0, 5)]
 
@@ -497,8 +510,8 @@ test "any other answer to c changes nothing, and is no step for undo" {
 test "c names a cell as the sources do, wherever its scrap lies" {
   var app = App.new(locked([("1", "xa", -8, 4), ("2", "abcd efgh", -7, 4)]), Legend.new())
   screen = type_keys(edit app, "\tic")
-  expect screen.contains("Type the tile for B at 3,2.") and listed(screen).has("g B 3,2")
-  expect listed(type_keys(edit app, "#")).has("# B 3,2")
+  expect screen.contains("Type the tile for B at 3,2.") and listed(screen).has(">g B 3,2")
+  expect listed(type_keys(edit app, "#")).has("># B 3,2")
 }
 
 test "c asks nothing where the selected scrap isn't" {
