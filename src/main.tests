@@ -422,6 +422,23 @@ test "a damaged archive is left alone" with scenarios {
   })
 }
 
+test "a file with a misplaced or mistyped source is refused, and adds nothing" with scenarios {
+  with_machine(() => {
+    (text, reason) = each(
+      (
+        "scrap: A\nversion: 1\n~T#o\n\nsource: Bob's photo\nscrap: B\nversion: 1\n~T#o\n",
+        "line 5: a blank line cuts this off from A, so move it under its own `scrap:` line",
+      ),
+      ("scrap: A\nversion: 1\nSource:Ann\n~~~~~~~~~~\n", "line 3: write `source:` in lowercase"),
+    )
+
+    write_file("slip.txt", text)
+    expect run_command("world scraps.txt slip.txt")
+      == CommandResult { exit_code: 1, stderr: "lostmap: slip.txt, {reason}\n" }
+    expect read_file("world/archive.json") is none
+  })
+}
+
 test "it says why it can't start" with scenarios {
   with_machine(() => {
     expect run_command("world scraps.txt bad.txt") == CommandResult {
