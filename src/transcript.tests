@@ -56,6 +56,57 @@ test "a mistake in a scrap is reported with its line" {
   expect mistake_in("{header}..\n\n..") == "5: a scrap's rows can't have other lines between them"
 }
 
+table Filler | line: Str {
+  empty      | ""
+  spaces     | " \t\u{a0}"
+  note       | "note: Ask Ann."
+  tile       | "tile: T green tree"
+}
+
+test "a label is its scrap's wherever it is, but is refused after the rows and a blank line" (
+  fillers: List<Filler>,
+  places: [u8; 3],
+  is_last: Bool,
+) {
+  (row, version, source) = ("~T#o", "version: 1", "source: Ann")
+  var lines = fillers.first_items(5).map(filler => filler.line)
+  for at, line in [row, version, source] { lines.insert(places[at] % (lines.size + 1), line) }
+
+  text = "scrap: A\n{lines.join("\n")}\n" + if is_last { "" } else { "scrap: B\nversion: 2\n~\n" }
+  stray = List.filled_by(lines.size, at => at).first_where(at => {
+    [version, source].has(lines[at])
+      and lines[..at].find(row) is some(row_at)
+      and lines[row_at..at].any(line => unicode.trim(line).is_empty())
+  })
+
+  if stray is some(at) {
+    expect mistake_in(text).starts_with("{at + 2}: a blank line cuts this off from A")
+  } else {
+    scraps = parse(text).scraps
+    expect scraps[0] == Scrap.new("A", "1", "Ann", [row])
+    expect is_last or scraps[1] == Scrap.new("B", "2", "", ["~"])
+  }
+}
+
+test "a keyword with any letter in capitals is refused, wherever it is" {
+  word = each("note", "tile", "scrap", "version", "source")
+  above = each("", header, "{header}~~~~~~~~~~\n", "{header}~~~~~~~~~~\n\n")
+  for capitals in 1..1 << word.size {
+    letters = List.filled_by(word.size, at => {
+      letter = word[at..at + 1]
+      if ((capitals >> at) & 1) == 1 { letter.upper_ascii() } else { Text(letter) }
+    })
+
+    expect mistake_in(above + "{letters.join("")}:".pad_end(10, '~'))
+      == "{above.count("\n") + 1}: write `{word}:` in lowercase"
+  }
+}
+
+test "a row may have a keyword's letters, if it doesn't start with the keyword and a colon" {
+  row = each("SOURCE", "Sources:", "~Note:", "TILE;", "N♣♣♣:")
+  expect parse(header + row).scraps[0].lines() == [row]
+}
+
 test "a mark, a space or a character that isn't one column wide is no tile" {
   char = each(" ", "\t", "\x1b", "!", "≠", "森", "\u{301}", "\u{a0}")
   expect mistake_in("{header}.{char}.").starts_with("3: column 2 isn't a tile")
