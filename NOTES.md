@@ -68,7 +68,8 @@ None.
   the earliest added scrap of the largest such group, and the earliest that no chain joins to it.
 - The record of disagreements covers locked scraps only. The canvas marks loose overlaps too.
 - A scrap's rows all have the same width, and have no other lines between them.
-- A line that starts with `note:`, `tile:`, `scrap:`, `version:` or `source:` is never a row.
+- A line that starts with `note:`, `tile:`, `scrap:`, `version:` or `source:` is never a row. If that
+  word has any letter in capitals, the file is refused.
 - Scraps are known by name. One that's given again is skipped, and a different one with that name is
   refused. It's compared with the scrap as corrected. A tile can't be given a second name.
 - After `c` in the inspector, the next key answers, even if it's otherwise a command, and the

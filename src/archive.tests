@@ -197,6 +197,11 @@ test "an archive that has an invisible tile still opens" {
   expect refusal_of(archive_of(pier).encode().replace("♣", "\u{2800}")) == "none"
 }
 
+test "an archive that has a mistyped source for a row still opens, with that row" {
+  archive = Archive { board: board_of([("1", "Source:Ann ~~~~~~~~~~", 0, 0)]) }
+  expect decode(archive.encode()).board.pieces[0].scrap.lines() == ["Source:Ann", "~~~~~~~~~~"]
+}
+
 test "a scrap isn't added past the edge of the canvas" {
   var archive = Archive { board: board_of([("1", "a", 0, 1_000_000_000)]) }
   expect archive.add(transcript.parse(pier)) fails Refusal {

@@ -23,16 +23,23 @@ data Draft {
   version: Text? = none,
   source: Text? = none,
   rows: List<(Int, Text)> = [],
+  has_blank_after_rows: Bool = false,
 }
+
+const keywords: [Str] = ["note:", "tile:", "scrap:", "version:", "source:"]
 
 pub fn parse(text: Str) -> Transcript {
   var transcript = Transcript {}, draft: Draft? = none
   for index, untrimmed in text.trim_prefix("\u{feff}").lines() {
     (line, _) = unicode.split_suffix_where(untrimmed, char => char.is_space())
     line_number = index + 1
-    if line.is_empty() or line.starts_with("note:") { continue }
+    if line.starts_with("note:") { continue }
 
-    if line.strip_prefix("tile:") is some(rest) {
+    if line.is_empty() {
+      if edit draft is some(current) { current.has_blank_after_rows = not current.rows.is_empty() }
+    } else if keyword_with_capitals(line) is some(keyword) {
+      fail Mistake { line_number, message: "write `{keyword}` in lowercase" }
+    } else if line.strip_prefix("tile:") is some(rest) {
       transcript.tiles.push(parse_tile(rest, line_number))
     } else if line.strip_prefix("scrap:") is some(name) {
       if draft is some(previous) { transcript.scraps.push(previous.finish()) }
@@ -45,6 +52,12 @@ pub fn parse(text: Str) -> Transcript {
 
   if draft is some(last) { transcript.scraps.push(last.finish()) }
   transcript
+}
+
+// Such a line could otherwise pass for a row.
+fn keyword_with_capitals(line: Str) -> Str? {
+  lowercase = line.lower_ascii()
+  keywords.first_where(keyword => lowercase.starts_with(keyword) and not line.starts_with(keyword))
 }
 
 fn parse_tile(text: Str, line_number: Int) -> legend.Entry {
@@ -67,6 +80,12 @@ fn parse_tile(text: Str, line_number: Int) -> legend.Entry {
 }
 
 fn Draft.add_line(edit self, line: Str, line_number: Int) {
+  // Such a label may have been meant for the next scrap.
+  if @has_blank_after_rows and (line.starts_with("version:") or line.starts_with("source:")) {
+    message = "a blank line cuts this off from {@name}, so move it under its own `scrap:` line"
+    fail Mistake { line_number, message }
+  }
+
   if line.strip_prefix("version:") is some(version) {
     if @version is not none {
       fail Mistake { line_number, message: "the scrap has two versions" }

@@ -56,6 +56,11 @@ test "a mistake in a scrap is reported with its line" {
   expect mistake_in("{header}..\n\n..") == "5: a scrap's rows can't have other lines between them"
 }
 
+test "a source straight under a scrap's rows is that scrap's" {
+  text = "scrap: A\nversion: 1\n~T#o\nsource: Bob's photo\n\nscrap: B\nversion: 1\n~T#o\n"
+  expect parse(text).scraps.map(scrap => scrap.source) == ["Bob's photo", ""]
+}
+
 table Filler | line: Str {
   empty      | ""
   spaces     | " \t\u{a0}"
