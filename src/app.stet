@@ -292,8 +292,8 @@ pub fn App.remove(edit self) {
   @say("Removed {@piece().scrap.name}.")
   other_groups = @board.groups().size - 1
   @board.remove(@selected)
-  @report_split(@board.groups().size - other_groups)
   @rarity = Rarity.new(@board)
+  @report_split(@board.groups().size - other_groups)
   if @selected > 0 { @selected -= 1 }
 }
 
