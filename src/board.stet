@@ -72,7 +72,7 @@ pub data Scattered { group: Int }
 pub fn Board.of(take pieces: List<Piece>) -> Board {
   board = Board { pieces }
   for members in board.groups() {
-    if board.clusters(members, share_a_cell).size > 1 {
+    if board.clusters(members, :overlap).size > 1 {
       fail Scattered { group: board.pieces[members[0]].group }
     }
   }
@@ -84,7 +84,7 @@ pub fn Board.of(take pieces: List<Piece>) -> Board {
 // earliest, and the earliest that's cut off from it.
 pub fn Board.unjoined_pair(self) -> (Size, Size)? {
   for members in @groups() {
-    firsts = @clusters(members, agree_somewhere).filter_map(cluster => cluster.min()).sorted()
+    firsts = @clusters(members, :agreement).filter_map(cluster => cluster.min()).sorted()
     if firsts is [first, second, ..] { return (first, second) }
   }
 
@@ -288,7 +288,7 @@ pub fn Board.unlock(edit self, index: Size) {
   }
 
   rest = @members(@pieces[index].group).filter(member => member != index)
-  clusters = @clusters(rest, agree_somewhere)
+  clusters = @clusters(rest, :agreement)
   for at, cluster in clusters {
     invariant is_splitting(old @pieces, @pieces, index)
     invariant every done in clusters[..at] {
@@ -329,23 +329,43 @@ pub spec fn is_regrouping(before: [Piece], after: [Piece]) -> Bool {
   }
 }
 
+// What joins two locked pieces: any cell that both cover, or a known one that agrees.
+type Link = overlap | agreement
+
 // Splits pieces into sets that hold together, each by a chain of linked pairs.
-fn Board.clusters(self, members: [Size], are_linked: fn(Piece, Piece) -> Bool) -> List<List<Size>> {
+fn Board.clusters(self, members: [Size], link: Link) -> List<List<Size>> {
   claim every index: Size {
     members.has(index) == any cluster in result { cluster.has(index) }
   }
 
+  // By agreement, a chain joins any two pieces of a cluster.
+  claim every side: List<Size> {
+    if link is :agreement and is_cut_off(@pieces, side) {
+      every cluster in result { is_on_one_side(cluster, side) }
+    }
+  }
+
   var clusters = List<List<Size>>(), waiting = copy members
   while waiting.pop() is some(first) {
+    invariant every side: List<Size> {
+      if link is :agreement and is_cut_off(@pieces, side) {
+        every done in clusters { is_on_one_side(done, side) }
+      }
+    }
+
     var cluster: List<Size> = [first], next = 0
     while next < cluster.size {
+      invariant every side: List<Size> {
+        if link is :agreement and is_cut_off(@pieces, side) { is_on_one_side(cluster, side) }
+      }
+
       invariant every index: Size {
         members.has(index)
           == (waiting.has(index) or cluster.has(index) or any done in clusters { done.has(index) })
       }
 
       piece = @pieces[cluster[next]]
-      linked = waiting.filter(other => are_linked(piece, @pieces[other]))
+      linked = waiting.filter(other => link.joins(piece, @pieces[other]))
       waiting.retain(other => not linked.has(other))
       cluster.append(linked)
       next += 1
@@ -357,12 +377,50 @@ fn Board.clusters(self, members: [Size], are_linked: fn(Piece, Piece) -> Bool) -
   clusters
 }
 
-fn share_a_cell(a: Piece, b: Piece) -> Bool { a.area().intersection(b.area()) is not none }
+fn Link.joins(self, a: Piece, b: Piece) -> Bool {
+  a.group == b.group and match self {
+    :overlap => a.area().intersection(b.area()) is not none
+    :agreement => agree_somewhere(a, b)
+  }
+}
+
+spec fn is_on_one_side(cluster: [Size], side: [Size]) -> Bool {
+  every member in cluster { side.has(member) == side.has(cluster[0]) }
+}
+
+spec fn known_tile(piece: Piece, point: Point) -> Tile? {
+  row = piece.scrap.rows.get(point.y - piece.y) else return none
+  if 0 <= point.x - piece.x < row.size { row[point.x - piece.x] } else { none }
+}
+
+spec fn agree_at(a: Piece, b: Piece, point: Point) -> Bool {
+  known_tile(a, point) is not none and known_tile(a, point) == known_tile(b, point)
+}
+
+spec fn agree(a: Piece, b: Piece) -> Bool {
+  any point: Point { agree_at(a, b, point) }
+}
+
+// No agreeing cell joins a scrap on this side to a locked one that isn't. A chain joins two scraps
+// exactly when no such side has just one of them.
+spec fn is_cut_off(pieces: [Piece], side: [Size]) -> Bool {
+  every i, a in pieces {
+    every j, b in pieces {
+      if a.group == b.group and agree(a, b) { side.has(i) == side.has(j) }
+    }
+  }
+}
 
 fn agree_somewhere(a: Piece, b: Piece) -> Bool {
+  claim result == agree(a, b)
+
   common = a.area().intersection(b.area()) else return false
   for y in common.top..common.bottom {
+    invariant every spot: Point { spot.y >= y or not agree_at(a, b, spot) }
+
     for x in common.left..common.right {
+      invariant every spot: Point { spot.y != y or spot.x >= x or not agree_at(a, b, spot) }
+
       point = Point { x, y }
       if a.tile_at(point) is some(tile) and b.tile_at(point) == tile { return true }
     }
@@ -381,38 +439,125 @@ pub fn Board.correct(edit self, index: Size, point: Point, tile: Tile?) {
   claim fails == (old self).would_break_chain(index, point, tile)
   claim if succeeds { @pieces[index].tile_at(point) == tile } else { identical(self, old self) }
 
+  claim keeps_chains(old @pieces, @pieces)
+
   if @would_break_chain(index, point, tile) { fail BreaksChain {} }
-  @set_cell(index, point, tile)
+  self = @with_cell(index, point, tile)
 }
 
 // Returns whether two locked scraps that a chain of agreeing cells joins would have no such chain
-// after this correction. Counting the clusters wouldn't tell, since it may also join two of them.
+// after this correction.
 pub fn Board.would_break_chain(self, index: Size, point: Point, tile: Tile?) -> Bool {
-  var after = copy self
-  after.set_cell(index, point, tile)
-  members = @members(@pieces[index].group)
+  // That takes a cell on which the piece agrees with another of its group.
+  claim if result {
+    any mate, piece in @pieces {
+      mate != index
+        and piece.group == @pieces[index].group
+        and agree_at(@pieces[index], piece, point)
+    }
+  }
+
+  loses_neighbor(self, @with_cell(index, point, tile), index)
+}
+
+// Returns whether a change to one piece leaves it with no chain to a locked piece that it agreed
+// with. Counting the clusters wouldn't tell, since the change may also join two of them.
+fn loses_neighbor(before: Board, after: Board, index: Size) -> Bool {
+  require index < before.pieces.size and after.pieces.size == before.pieces.size
+
+  claim if not result and changes_only_scrap(before.pieces, after.pieces, index) {
+    keeps_chains(before.pieces, after.pieces)
+  }
+
+  claim if result {
+    any mate, piece in before.pieces {
+      mate != index
+        and piece.group == before.pieces[index].group
+        and agree(before.pieces[index], piece)
+        and not agree(after.pieces[index], after.pieces[mate])
+    }
+  }
+
+  members = before.members(before.pieces[index].group)
   unlinked = members.filter(mate => {
-    agree_somewhere(@pieces[index], @pieces[mate])
+    agree_somewhere(before.pieces[index], before.pieces[mate])
       and not agree_somewhere(after.pieces[index], after.pieces[mate])
   })
 
   // Most corrections lose no link, and a large group takes a while to search.
   if unlinked.is_empty() { return false }
 
-  after.clusters(members, agree_somewhere).any(cluster => {
-    cluster.has(index) and not unlinked.all(mate => cluster.has(mate))
-  })
+  clusters = after.clusters(members, :agreement)
+  joined = clusters.first_where(cluster => cluster.has(index)) else panic("it's in its own group")
+  prove every side: List<Size> {
+    if is_cut_off(after.pieces, side) { is_on_one_side(joined, side) }
+  }
+
+  prove every side: List<Size> {
+    if is_cut_off(after.pieces, side) {
+      every mate in joined { side.has(mate) == side.has(index) }
+    }
+  }
+
+  if not unlinked.all(mate => joined.has(mate)) { return true }
+
+  prove every mate, piece in before.pieces {
+    if piece.group == before.pieces[index].group and agree(before.pieces[index], piece) {
+      joined.has(mate) or agree(after.pieces[index], after.pieces[mate])
+    }
+  }
+
+  prove if changes_only_scrap(before.pieces, after.pieces, index) {
+    keeps_chains(before.pieces, after.pieces)
+  } by {
+    neighbors_suffice(before.pieces, after.pieces, index)
+  }
+
+  false
 }
 
-fn Board.set_cell(edit self, index: Size, point: Point, tile: Tile?) {
+// Every chain lasts if the changed piece still has one to each piece that it agreed with.
+proof fn neighbors_suffice(before: [Piece], after: [Piece], index: Size) {
+  require index < before.size and changes_only_scrap(before, after, index)
+  require every side: List<Size> {
+    every mate, piece in before {
+      if is_cut_off(after, side)
+          and piece.group == before[index].group
+          and agree(before[index], piece) {
+        side.has(mate) == side.has(index)
+      }
+    }
+  }
+
+  claim keeps_chains(before, after)
+
+  prove every piece in before { agree(piece, before[index]) == agree(before[index], piece) }
+}
+
+spec fn changes_only_scrap(before: [Piece], after: [Piece], index: Int) -> Bool {
+  after.size == before.size and every i, piece in before {
+    after[i].group == piece.group and (i == index or after[i] == piece)
+  }
+}
+
+// Any two locked scraps that a chain of agreeing cells joined still have one.
+pub spec fn keeps_chains(before: [Piece], after: [Piece]) -> Bool {
+  every side: List<Size> {
+    if is_cut_off(after, side) { is_cut_off(before, side) }
+  }
+}
+
+fn Board.with_cell(take self, index: Size, point: Point, tile: Tile?) -> Board {
   require index < @pieces.size
 
-  claim changes_only_cell(old @pieces, @pieces, index, point) and @rulings == old @rulings
-  claim @pieces[index].tile_at(point) == tile
+  claim changes_only_cell(@pieces, result.pieces, index, point) and result.rulings == @rulings
+  claim result.pieces[index].tile_at(point) == tile
 
-  edit piece = @pieces[index]
+  var changed = self
+  edit piece = changed.pieces[index]
   (column, row) = (point.x - piece.x, point.y - piece.y)
   piece.scrap.edit_value(scrap => scrap.correct(column, row, tile))
+  changed
 }
 
 // Every scrap has its place and its group, and is as it was, but for this piece's cell at the
