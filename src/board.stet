@@ -355,10 +355,6 @@ fn Board.clusters(self, members: [Size], link: Link) -> List<List<Size>> {
 
     var cluster: List<Size> = [first], next = 0
     while next < cluster.size {
-      invariant every side: List<Size> {
-        if link is :agreement and is_cut_off(@pieces, side) { is_on_one_side(cluster, side) }
-      }
-
       invariant every index: Size {
         members.has(index)
           == (waiting.has(index) or cluster.has(index) or any done in clusters { done.has(index) })
@@ -419,8 +415,6 @@ fn agree_somewhere(a: Piece, b: Piece) -> Bool {
     invariant every spot: Point { spot.y >= y or not agree_at(a, b, spot) }
 
     for x in common.left..common.right {
-      invariant every spot: Point { spot.y != y or spot.x >= x or not agree_at(a, b, spot) }
-
       point = Point { x, y }
       if a.tile_at(point) is some(tile) and b.tile_at(point) == tile { return true }
     }
@@ -438,7 +432,6 @@ pub fn Board.correct(edit self, index: Size, point: Point, tile: Tile?) {
   claim changes_only_cell(old @pieces, @pieces, index, point) and @rulings == old @rulings
   claim fails == (old self).would_break_chain(index, point, tile)
   claim if succeeds { @pieces[index].tile_at(point) == tile } else { identical(self, old self) }
-
   claim keeps_chains(old @pieces, @pieces)
 
   if @would_break_chain(index, point, tile) { fail BreaksChain {} }
@@ -489,16 +482,6 @@ fn loses_neighbor(before: Board, after: Board, index: Size) -> Bool {
 
   clusters = after.clusters(members, :agreement)
   joined = clusters.first_where(cluster => cluster.has(index)) else panic("it's in its own group")
-  prove every side: List<Size> {
-    if is_cut_off(after.pieces, side) { is_on_one_side(joined, side) }
-  }
-
-  prove every side: List<Size> {
-    if is_cut_off(after.pieces, side) {
-      every mate in joined { side.has(mate) == side.has(index) }
-    }
-  }
-
   if not unlinked.all(mate => joined.has(mate)) { return true }
 
   prove every mate, piece in before.pieces {
@@ -530,8 +513,6 @@ proof fn neighbors_suffice(before: [Piece], after: [Piece], index: Size) {
   }
 
   claim keeps_chains(before, after)
-
-  prove every piece in before { agree(piece, before[index]) == agree(before[index], piece) }
 }
 
 spec fn changes_only_scrap(before: [Piece], after: [Piece], index: Int) -> Bool {
@@ -541,7 +522,7 @@ spec fn changes_only_scrap(before: [Piece], after: [Piece], index: Int) -> Bool 
 }
 
 // Any two locked scraps that a chain of agreeing cells joined still have one.
-pub spec fn keeps_chains(before: [Piece], after: [Piece]) -> Bool {
+spec fn keeps_chains(before: [Piece], after: [Piece]) -> Bool {
   every side: List<Size> {
     if is_cut_off(after, side) { is_cut_off(before, side) }
   }
