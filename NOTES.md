@@ -1,7 +1,9 @@
 # Notes
 
 ## Open questions
-None.
+- **Should a tab or a mark of text direction, such as U+200E, be overlooked in a name or version
+  that otherwise looks like an earlier one?** Here the file is refused, as for any control
+  character.
 
 ## Rules that must always hold
 1. A cell that was hidden in a screenshot never counts as agreement or as conflict.
@@ -32,8 +34,6 @@ None.
 - For names and versions that look alike, the invisible characters are the soft hyphen and Unicode's
   default ignorable ones of no width, and encodings are the same if their NFC forms are. Sources and
   tiles' names are compared exactly.
-- A name, version or source with a tab, another control character or a mark of text direction is
-  refused, even if it looks like an earlier one.
 - A fit's score adds the weight of each tile that agrees, in any versions, and takes off 40 for a
   conflict and 20 for a difference between versions. A tile that fills 70% of the known cells weighs
   2, and one that fills 0.1% weighs 307.
