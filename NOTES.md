@@ -62,19 +62,20 @@
 - When a fit is taken, the group with fewer scraps moves, and any group in its way is set aside.
 - A lock needs at least one known cell that agrees, so scraps that only touch can't be locked.
   Conflicts don't stop a lock. Each lock joins two groups.
-- Unlocking or removing a scrap splits the rest of its group wherever no agreeing cell joins it, even
-  if none did before. `u` and `X` then both say how many groups it came apart into.
+- Unlocking or removing a scrap splits the rest of its group wherever no agreeing cell joins it,
+  even if none did before. `u` and `X` then both say how many groups it came apart into.
 - The warning that no agreeing cells join two scraps stays until the first key. It names one pair:
   the earliest added scrap of the largest such group, and the earliest that no chain joins to it.
 - The record of disagreements covers locked scraps only. The canvas marks loose overlaps too.
 - A scrap's rows all have the same width, and have no other lines between them.
-- A line that starts with `note:`, `tile:`, `scrap:`, `version:` or `source:` is never a row. If that
-  word has any letter in capitals, the file is refused.
+- A line that starts with `note:`, `tile:`, `scrap:`, `version:` or `source:` is never a row. If
+  that word has any letter in capitals, the file is refused.
 - Scraps are known by name. One that's given again is skipped, and a different one with that name is
   refused. It's compared with the scrap as corrected. A tile can't be given a second name.
 - After `c` in the inspector, the next key answers, even if it's otherwise a command, and the
   inspector stays on that cell. `?` or a tile that a file allows becomes the cell, and Esc cancels.
-  What the cell already has, or any other key, changes nothing and is no step for undo.
+  One that would break a chain of agreeing cells, what the cell already has, or any other key,
+  changes nothing and is no step for undo.
 - Keys with Ctrl or Alt, Page Up, Page Down and pasted text are no answer to `c`, and the question
   stays. But a terminal sends Alt with a character as Esc and that character, so that cancels.
 - A corrected scrap keeps its locks and rulings, and all else is as if it had been typed that way. A
