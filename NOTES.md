@@ -1,10 +1,5 @@
 # Notes
 
-## Open questions
-- **Should a tab or a mark of text direction, such as U+200E, be overlooked in a name or version
-  that otherwise looks like an earlier one?** Here the file is refused, as for any control
-  character.
-
 ## Rules that must always hold
 1. A cell that was hidden in a screenshot never counts as agreement or as conflict.
 2. A gap is never filled by guessing: each tile on the map was seen at that spot in some scrap.
@@ -31,6 +26,8 @@
 - In the view of one version, a cell that only other versions cover is shaded, and left blank.
 - Versions are compared as text, so `1.0` and `v1.0` are different versions. Spaces of any kind
   around a name, a version or a source in a file are dropped.
+- A tab or a mark of text direction, such as U+200E, in a name or version refuses the file, as any
+  control character does, even if it otherwise looks like an earlier one.
 - For names and versions that look alike, the invisible characters are the soft hyphen and Unicode's
   default ignorable ones of no width, and encodings are the same if their NFC forms are. Sources and
   tiles' names are compared exactly.
