@@ -1,5 +1,6 @@
 import ./fixtures {
-  Sketch, Small, board_from, board_of, locked, positions, ruling_of, scrap_of, sound_board_from,
+  Sketch, Small, board_locked_anywhere, board_locked_by_agreement, board_of, locked,
+  mostly_in_one_group, positions, ruling_of, scrap_of,
 }
 import ./model
 
@@ -46,8 +47,7 @@ test "without the scrap that joined them, two parts come apart" {
 }
 
 test "after an unlock, the scraps that still hold together stay locked" (sketches: List<Sketch>) {
-  board = sound_board_from(sketches.first_items(8)
-    .map(sketch => Sketch { ..sketch, group: sketch.group / 3 }))
+  board = board_locked_by_agreement(mostly_in_one_group(sketches.first_items(8)))
   for index in 0..board.pieces.size {
     var expected = copy board.pieces, unlocked = copy board, removed = copy board
     expected[index].group = -1
@@ -63,7 +63,7 @@ test "after an unlock, the scraps that still hold together stay locked" (sketche
 test "saved pieces pass exactly when agreeing cells hold their groups, and open if overlaps do" (
   sketches: List<Sketch>,
 ) {
-  pieces = board_from(sketches.first_items(5)).pieces
+  pieces = board_locked_anywhere(sketches.first_items(5)).pieces
   (groups, chains) = (model.grouping(pieces), model.grouping_by_evidence(pieces))
   if groups != model.grouping_by_overlap(pieces) {
     expect Board.of(pieces) fails Scattered { .. }
@@ -110,7 +110,7 @@ test "a corrected board is as if its scrap had been typed that way" (
   tile: Small,
 ) {
   var sketches = [first] + rest.first_items(4)
-  var board = board_from(sketches)
+  var board = board_locked_anywhere(sketches)
   (index, at) = (choice / 6 % sketches.size, choice % 6)
   Sketch { x, y, is_tall, .. } = sketches[index]
   width = if is_tall { 2 } else { 3 }
@@ -118,7 +118,7 @@ test "a corrected board is as if its scrap had been typed that way" (
   point = Point { x: x + at % width, y: y + at / width }
   before = copy board
   sketches[index].cells[at] = tile
-  retyped = board_from(sketches)
+  retyped = board_locked_anywhere(sketches)
   if model.breaks_a_chain(before.pieces, retyped.pieces) {
     expect board.correct(index, point, tiles[tile]) fails BreaksChain {}
     expect board == before

@@ -1,4 +1,4 @@
-import ./fixtures { Sketch, board_from, board_of }
+import ./fixtures { Sketch, board_locked_anywhere, board_of }
 import ./model
 
 // A column of the screen.
@@ -59,7 +59,7 @@ test "each cell has the plain model's tile, mark and color" (
   rest: List<Sketch>,
   choice: u8,
 ) {
-  var app = App.new(board_from([first] + rest.first_items(7)), Legend.new())
+  var app = App.new(board_locked_anywhere([first] + rest.first_items(7)), Legend.new())
   app.selected = choice % app.board.pieces.size
   selected = app.piece()
   for version in [none, some(Text("1")), some(Text("2"))] {

@@ -38,9 +38,9 @@ test "the same majority in every version is shown" {
   expect combined(readings_of("1T 1T 1# 2. 2T 2T 3?")) == :tile('T')
 }
 
-type Small = Int where 0 <= it <= 2
+type OneOfThree = Int where 0 <= it <= 2
 
-test "the order of the scraps doesn't matter" (picks: List<(Small, Small)>) {
+test "the order of the scraps doesn't matter" (picks: List<(OneOfThree, OneOfThree)>) {
   readings =
     readings_of(picks.map(((version, tile)) => "{version}{["T", "#", "?"][tile]} ").join(""))
   expect combined(readings) == combined(readings.reversed())

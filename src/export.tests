@@ -1,5 +1,5 @@
 import ./board { Piece }
-import ./fixtures { Sketch, board_from, locked, scrap_of }
+import ./fixtures { Sketch, board_locked_anywhere, locked, mostly_in_one_group, scrap_of }
 import ./model
 import ./transcript
 
@@ -71,7 +71,7 @@ fn maps_titled(text: Str, title: Str) -> List<List<List<Char>>> {
 }
 
 test "the map and the scraps are traced to each other, cell for cell" (sketches: List<Sketch>) {
-  board = board_from(sketches.first_items(8))
+  board = board_locked_anywhere(sketches.first_items(8))
   maps = maps_titled(map_text(Archive { board }), "Combined map")
   lines = sources_text(board).lines().map(line => json.decode<TracedCell>(line))
   expect lines.size == maps.sum(rows => rows.sum(row => row.count(char => char != ' ')))
@@ -118,8 +118,7 @@ fn padded(map: [List<Char>]) -> List<Text> {
 }
 
 test "each region's maps and disagreements are the plain model's" (sketches: List<Sketch>) {
-  board =
-    board_from(sketches.first_items(10).map(sketch => Sketch { ..sketch, group: sketch.group / 3 }))
+  board = board_locked_anywhere(mostly_in_one_group(sketches.first_items(10)))
   regions = map_text(Archive { board }).split_text("REGION").list()[1..].map(part => Text(part))
   expect regions.size == Set.of(model.grouping(board.pieces)).size
   for index, members in board.groups() {

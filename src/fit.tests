@@ -1,7 +1,7 @@
 import tasks
 import ./fixtures {
-  Sketch, Small, Strip, board_from, board_from_strips, board_of, east, positions, rows_of,
-  ruling_of, scrap_of, west,
+  Sketch, Small, Strip, board_locked_anywhere, board_from_strips, board_of, east, positions,
+  rows_of, ruling_of, scrap_of, west,
 }
 import ./model
 
@@ -46,7 +46,7 @@ test "the smaller group moves, and a bystander makes room" {
 }
 
 test "the fits are the best that sliding by hand could find" (first: Sketch, rest: List<Sketch>) {
-  board = board_from([first] + rest.first_items(5))
+  board = board_locked_anywhere([first] + rest.first_items(5))
   rarity = Rarity.new(board)
   group = board.pieces[0].group
   ours = board.members(group)
@@ -95,7 +95,7 @@ fn expect_the_models_fits(board: Board, group: Int) {
 }
 
 test "the fits and their counts are the plain model's" (first: Sketch, rest: List<Sketch>) {
-  board = board_from([first] + rest.first_items(6))
+  board = board_locked_anywhere([first] + rest.first_items(6))
   expect_the_models_fits(board, board.pieces[0].group)
 }
 
@@ -184,7 +184,7 @@ test "whatever is ruled out, the fits are the plain model's" (
   rest: List<Sketch>,
   rulings: List<(u8, u8, Small, Small)>,
 ) {
-  var board = board_from([first] + rest.first_items(4))
+  var board = board_locked_anywhere([first] + rest.first_items(4))
   count = board.pieces.size
   for (a, b, x, y) in rulings {
     _ = board.rule_out(ruling_of(a % count, b % count, x - 1, y - 1)) catch _ {}
@@ -197,7 +197,7 @@ test "a fit's ruling names the plain model's pair, and rules out just that fit" 
   first: Sketch,
   rest: List<Sketch>,
 ) {
-  board = board_from([first] + rest.first_items(6))
+  board = board_locked_anywhere([first] + rest.first_items(6))
   group = board.pieces[0].group
   for fit in fits_for_first(board) {
     ruling = fit.ruling(board, group)

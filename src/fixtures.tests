@@ -57,7 +57,14 @@ pub data Sketch {
   group: Small,
 }
 
-pub fn board_from(sketches: [Sketch]) -> Board {
+// Puts about three quarters of the scraps in one group, and the rest in another. Spread over four
+// groups, a few scraps would seldom make a long chain or a vote.
+pub fn mostly_in_one_group(sketches: [Sketch]) -> List<Sketch> {
+  sketches.map(sketch => Sketch { ..sketch, group: if sketch.group == 3 { 1 } else { 0 } })
+}
+
+// Locks the scraps of each sketched group together, even if they lie apart.
+pub fn board_locked_anywhere(sketches: [Sketch]) -> Board {
   var board = Board.new()
   for index, sketch in sketches {
     cells = sketch.cells.map(cell => [".", "T", "A", "?"][cell])
@@ -74,17 +81,17 @@ pub fn board_from(sketches: [Sketch]) -> Board {
 }
 
 // Makes the same scraps, but locks them only where a known cell agrees, as the program does.
-pub fn sound_board_from(sketches: [Sketch]) -> Board {
-  held_by_evidence(board_from(sketches).pieces)
+pub fn board_locked_by_agreement(sketches: [Sketch]) -> Board {
+  held_by_agreement(board_locked_anywhere(sketches).pieces)
 }
 
 // Makes the same scraps, but locks them wherever they overlap, as an older release could save them.
-pub fn older_board_from(sketches: [Sketch]) -> Board {
-  pieces = board_from(sketches).pieces
+pub fn board_locked_by_overlap(sketches: [Sketch]) -> Board {
+  pieces = board_locked_anywhere(sketches).pieces
   regrouped(pieces, model.grouping_by_overlap(pieces))
 }
 
-fn held_by_evidence(pieces: [Piece]) -> Board {
+fn held_by_agreement(pieces: [Piece]) -> Board {
   regrouped(pieces, model.grouping_by_evidence(pieces))
 }
 
@@ -119,7 +126,7 @@ pub fn board_from_strips(strips: [Strip]) -> Board {
     pieces.push(Piece { scrap: Frozen.of(scrap), x, y: 0, group })
   }
 
-  held_by_evidence(pieces)
+  held_by_agreement(pieces)
 }
 
 pub fn ruling_of(first: Size, second: Size, x: Int, y: Int) -> Ruling {

@@ -1,6 +1,6 @@
 import file_details
 import system { FakeDisk }
-import ./fixtures { Sketch, board_from, locked }
+import ./fixtures { Sketch, board_locked_anywhere, locked }
 
 with Fs, Disk, FileInfo, FileControl = FakeDisk.new()
 
@@ -135,7 +135,7 @@ test "an export never replaces a link, even one to an earlier export" {
 
 test "any earlier export is replaced" (sketches: List<Sketch>) {
   io.make_folders("world")
-  export_map("world", Archive { board: board_from(sketches.first_items(3)) })
+  export_map("world", Archive { board: board_locked_anywhere(sketches.first_items(3)) })
   expect try_newer_export() and on_disk() == export_of(newer())
 }
 

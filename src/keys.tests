@@ -2,7 +2,8 @@
 import ./archive
 import ./board { Board }
 import ./fixtures {
-  Sketch, Strip, board_from_strips, board_of, older_board_from, positions, sound_board_from, west,
+  Sketch, Strip, board_from_strips, board_locked_by_agreement, board_locked_by_overlap, board_of,
+  mostly_in_one_group, positions, west,
 }
 import ./legend { Legend }
 import ./model
@@ -43,7 +44,8 @@ table Step        | keys: Str {
   redo            | "Z"
 }
 
-fn type_keys(edit app: App, typed: Str) {
+// Presses each key in turn, and finishes any search or run that it starts.
+fn press_keys(edit app: App, typed: Str) {
   for char in typed.chars {
     key: Key = match char {
       '\t' => :tab
@@ -79,7 +81,7 @@ fn in_corner(take board: Board) -> Board {
 }
 
 fn app_from(sketches: [Sketch], is_in_corner: Bool) -> App {
-  board = sound_board_from(sketches.first_items(7))
+  board = board_locked_by_agreement(sketches.first_items(7))
   App.new(if is_in_corner { in_corner(board) } else { board }, Legend.new())
 }
 
@@ -90,15 +92,15 @@ test "whatever is typed, agreeing cells hold each group, and the archive opens a
 ) {
   var app = app_from(sketches, is_in_corner)
   for step in steps.first_items(40) {
-    type_keys(edit app, step.keys)
+    press_keys(edit app, step.keys)
     expect_to_reopen(app)
   }
 }
 
 // Most of these scraps are in one group, which agreeing cells may not hold together.
 fn crowded_app(sketches: [Sketch], selected: u8) -> App {
-  crowd = sketches.first_items(6).map(sketch => Sketch { ..sketch, group: sketch.group / 3 })
-  var app = App.new(older_board_from(crowd), Legend.new())
+  crowd = mostly_in_one_group(sketches.first_items(6))
+  var app = App.new(board_locked_by_overlap(crowd), Legend.new())
   app.selected = selected % crowd.size
   app
 }
@@ -120,7 +122,7 @@ test "a correction is refused exactly when it would break a chain of agreeing ce
 
       cursor = Point { x: piece.x + column, y: piece.y + row }
       app.mode = :inspecting(cursor)
-      type_keys(edit app, "c{tile}")
+      press_keys(edit app, "c{tile}")
       expect app.mode == :inspecting(cursor)
       if model.breaks_a_chain(start.board.pieces, wanted) {
         expect app.board == start.board and app.history == start.history
@@ -140,7 +142,7 @@ test "u and X say how many groups the rest came apart into" (
   var app = crowded_app(first + rest, selected)
   leaving = copy app.piece()
   mates = app.board.pieces.filter(piece => piece.group == leaving.group and piece != leaving)
-  type_keys(edit app, each("u", "X"))
+  press_keys(edit app, each("u", "X"))
   left = app.board.pieces.filter(piece => mates.any(mate => mate.scrap == piece.scrap))
   parts = Set.of(left.map(piece => piece.group)).size
   if parts > 1 {
@@ -160,7 +162,7 @@ test "each disagreement selects a scrap that has a say in it, and keeps one that
   pieces = copy app.board.pieces
   for key in ["d"] + moves.first_items(10).map(move => ["j", "k", "\t", "J", "l"][move % 5]) {
     before = app.selected
-    type_keys(edit app, key)
+    press_keys(edit app, key)
     :reviewing(review) = app.mode else return
     dispute = review.dispute()
     group = pieces[dispute.readings[0].piece].group
@@ -178,7 +180,7 @@ test "whatever is typed, nothing that's ruled out is suggested or locked" (
 ) {
   var app = app_from(sketches, is_in_corner: false)
   for step in steps.first_items(40) {
-    type_keys(edit app, step.keys)
+    press_keys(edit app, step.keys)
     pieces = app.board.pieces
     for ruling in app.board.rulings {
       (a, b) = (pieces[ruling.first], pieces[ruling.second])
@@ -202,7 +204,7 @@ test "undo and redo retrace every board" (
   var boards: List<Board> = [app.board], at = 0
   for char in steps.first_items(40).map(step => step.keys).join("").chars {
     // The zoom ends a run of slides, so that each is undone by itself. After `c`, it's a tile.
-    type_keys(edit app, "{char}o")
+    press_keys(edit app, "{char}o")
     if char == 'z' {
       at = max(at - 1, 0)
     } else if char == 'Z' {
@@ -217,7 +219,7 @@ test "undo and redo retrace every board" (
   }
 
   for earlier in reverse boards[..at] {
-    type_keys(edit app, "z")
+    press_keys(edit app, "z")
     expect app.board == earlier
   }
 }
@@ -227,10 +229,10 @@ test "a fit is placed as it was previewed, and moves only what's in its way" (
   choice: u8,
 ) {
   var app = app_from(sketches, is_in_corner: false)
-  type_keys(edit app, "f" + "j".repeat(choice % 9))
+  press_keys(edit app, "f" + "j".repeat(choice % 9))
   :suggesting(suggestions) = copy app.mode else return
   before = copy app.board.pieces
-  type_keys(edit app, " ")
+  press_keys(edit app, " ")
   expect app.board == suggestions.preview
 
   after = app.board.pieces
@@ -253,7 +255,7 @@ test "a fit is placed as it was previewed, and moves only what's in its way" (
 test "a tidy that runs off the canvas halfway changes nothing" {
   layout: List<(Str, Str, Int, Int)> = List.filled(6, ("1", "a", 0, 999_999_996))
   var app = App.new(board_of(layout), Legend.new())
-  type_keys(edit app, "t")
+  press_keys(edit app, "t")
   expect app.board == board_of(layout) and app.message.contains("past the edge")
 }
 
@@ -263,7 +265,7 @@ test "a does what f and Enter would, for as long as the plain model's first fit 
   preparation: List<Step>,
 ) {
   var app = App.new(board_from_strips([first] + rest.first_items(4)), Legend.new())
-  type_keys(edit app, preparation.first_items(3).map(step => step.keys).join("") + "\x1b\x1b")
+  press_keys(edit app, preparation.first_items(3).map(step => step.keys).join("") + "\x1b\x1b")
   if app.board.pieces.is_empty() { return }
 
   start = copy app.board
@@ -271,18 +273,18 @@ test "a does what f and Enter would, for as long as the plain model's first fit 
   loop {
     offers = model.offers(by_hand.board.pieces, by_hand.board.rulings, by_hand.piece().group)
     if offers.is_empty() or offers[0].grade != "sure" { break }
-    type_keys(edit by_hand, "f\r")
+    press_keys(edit by_hand, "f\r")
     locks += 1
   }
 
-  type_keys(edit app, "a")
+  press_keys(edit app, "a")
   expect app.board == by_hand.board
   expect_to_reopen(app)
   if locks == 0 {
     expect app.message == "No fit is sure." and app.history == by_hand.history
   } else {
     expect app.message == if locks == 1 { "Locked 1 fit." } else { "Locked {locks} fits." }
-    type_keys(edit app, "z")
+    press_keys(edit app, "z")
     expect app.board == start
   }
 }
@@ -291,7 +293,7 @@ test "a run stops at a fit that would go past the edge, and keeps its locks" {
   row = "1" + west + "2"
   board = board_of([("1", row, 0, 0), ("1", row, 1_000_000_000, 0), ("1", west, 0, 9)])
   var app = App.new(board, Legend.new())
-  type_keys(edit app, "a")
+  press_keys(edit app, "a")
   expect app.board.groups() == [[0, 1], [2]]
   expect app.message == "Locked 1 fit. That would go past the edge of the canvas."
 }

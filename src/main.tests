@@ -23,6 +23,24 @@ fn with_machine(scene: fn()) {
   scenarios.run(main, autostart: false, files: files, scene)
 }
 
+// Each scrap is a name, a version and one row.
+fn write_scraps(file: Str, given: [(Str, Str, Str)]) {
+  texts = given.map(((name, version, row)) => "scrap: {name}\nversion: {version}\n{row}\n")
+  write_file(file, texts.join(""))
+}
+
+// Returns scraps that are all alike, named A, B and so on.
+fn copies(count: Int) -> List<(Str, Str, Str)> {
+  List.filled_by(count, index => ("ABCDEFGHI"[index..index + 1], "1", west))
+}
+
+// Writes an archive as an older release saved it, after A's `#` was corrected to `*`.
+fn write_unjoined_pair(b_x: Int) {
+  a = `{"name":"A","version":"1","source":"","x":0,"y":0,"group":1,"rows":["~T*"]}`
+  b = `{"name":"B","version":"1","source":"","x":` + "{b_x}" + `,"y":0,"group":1,"rows":["#oS"]}`
+  write_file("world/archive.json", `{"tiles":[],"scraps":[` + "{a},{b}" + `],"rulings":[]}`)
+}
+
 fn screen(process: HostProcess) -> Text {
   var pane = tui.Pane.new(80, 24, 0)
   _ = pane.push(process.terminal_output().bytes)
@@ -52,6 +70,14 @@ fn expect_on_reopening(expected: Str) {
   quit(process)
 }
 
+// Locks the best fit this many times, and returns the exported map.
+fn map_after_locks(file: Str, locks: Int) -> Text {
+  process = open("world {file}")
+  press(process, "f\r".repeat(locks) + "e", "Exported 1 region")
+  quit(process)
+  read_file("world/map.txt") else panic("it was exported")
+}
+
 test "the archive opens as it was left, and the same file adds nothing" with scenarios {
   with_machine(() => {
     process = open("world scraps.txt")
@@ -64,17 +90,11 @@ test "the archive opens as it was left, and the same file adds nothing" with sce
   })
 }
 
-// Opens a new archive of scraps that are all alike, named A, B and so on.
-fn open_copies(count: Int) -> HostProcess {
-  copies = List.filled_by(count, index => "scrap: {Char(u8('A' + index))}\nversion: 1\n{west}\n")
-  write_file("copies.txt", copies.join(""))
-  open("world copies.txt")
-}
-
 test "a ruling holds as its groups grow, and after reopening, until it's taken back"
     with scenarios {
   with_machine(() => {
-    first = open_copies(3)
+    write_scraps("copies.txt", copies(3))
+    first = open("world copies.txt")
     press(first, "f", "On B")
     press(first, "n", "On C")
     press(first, "\x1ba", "Locked 1 fit.")
@@ -100,7 +120,8 @@ test "a ruling holds as its groups grow, and after reopening, until it's taken b
 
 test "a run that's stopped makes no more locks, and saves those that it made" with scenarios {
   with_machine(() => {
-    process = open_copies(9)
+    write_scraps("copies.txt", copies(9))
+    process = open("world copies.txt")
     process.type_text("a")
 
     // `press` looks too seldom to see each count.
@@ -125,14 +146,10 @@ test "a run that's stopped makes no more locks, and saves those that it made" wi
   })
 }
 
-fn write_pair(file: Str, a: Str, b: Str) {
-  write_file(file, "scrap: A\nversion: 1\n{a}\nscrap: B\nversion: 1\n{b}\n")
-}
-
 test "a scrap that's given again is compared with the corrected one" with scenarios {
   with_machine(() => {
-    write_pair("slip.txt", "~T#o", "~T*o")
-    write_pair("corrected.txt", "~T#o", "~T#o")
+    write_scraps("slip.txt", [("A", "1", "~T#o"), ("B", "1", "~T*o")])
+    write_scraps("corrected.txt", [("A", "1", "~T#o"), ("B", "1", "~T#o")])
     process = open("world slip.txt")
     press(process, "\tkkk\r", "Locked to A.")
     press(process, "ic#", "Corrected B at 3,1 from * to #.")
@@ -146,20 +163,6 @@ test "a scrap that's given again is compared with the corrected one" with scenar
 
     expect read_file("world/archive.json") == saved
   })
-}
-
-// Each scrap is a name, a version and one row.
-fn write_scraps(file: Str, given: [(Str, Str, Str)]) {
-  texts = given.map(((name, version, row)) => "scrap: {name}\nversion: {version}\n{row}\n")
-  write_file(file, texts.join(""))
-}
-
-// Locks the best fit this many times, and returns the exported map.
-fn map_after_locks(file: Str, locks: Int) -> Text {
-  process = open("world {file}")
-  press(process, "f\r".repeat(locks) + "e", "Exported 1 region")
-  quit(process)
-  read_file("world/map.txt") else panic("it was exported")
 }
 
 test "a version that looks like an earlier one is that one" with scenarios {
@@ -214,7 +217,7 @@ test "a scrap gets no second vote under a name that looks like its own" with sce
 
 test "a correction is saved with its lock, whose last agreeing cell stays" with scenarios {
   with_machine(() => {
-    write_pair("pair.txt", "~T", "~T")
+    write_scraps("pair.txt", [("A", "1", "~T"), ("B", "1", "~T")])
     process = open("world pair.txt")
     press(process, "f\r", "Locked to B.")
     scenarios.wait(1s)
@@ -230,13 +233,6 @@ test "a correction is saved with its lock, whose last agreeing cell stays" with 
     press(reopened, "hc~", "Nothing changed.")
     quit(reopened)
   })
-}
-
-// Writes an archive as an older release saved it, after A's `#` was corrected to `*`.
-fn write_unjoined_pair(b_x: Int) {
-  a = `{"name":"A","version":"1","source":"","x":0,"y":0,"group":1,"rows":["~T*"]}`
-  b = `{"name":"B","version":"1","source":"","x":` + "{b_x}" + `,"y":0,"group":1,"rows":["#oS"]}`
-  write_file("world/archive.json", `{"tiles":[],"scraps":[` + "{a},{b}" + `],"rulings":[]}`)
 }
 
 test "a group that only an overlap holds opens with a warning, until it's mended" with scenarios {

@@ -1,4 +1,4 @@
-import ./fixtures { Sketch, board_from, board_of, readings_of }
+import ./fixtures { Sketch, board_locked_anywhere, board_of, readings_of }
 import ./model
 
 fn contact_of(layout: [(Str, Str, Int, Int)]) -> Contact? {
@@ -48,7 +48,7 @@ test "two groups are counted as the plain model counts them" (
   ours: List<Sketch>,
   theirs: List<Sketch>,
 ) {
-  board = board_from(
+  board = board_locked_anywhere(
     ours.first_items(4).map(sketch => Sketch { ..sketch, group: 0 })
       + theirs.first_items(4).map(sketch => Sketch { ..sketch, group: 1 })
   )
