@@ -29,6 +29,12 @@ pub fn locked(layout: [(Str, Str, Int, Int)]) -> Board {
   board
 }
 
+// Makes the scraps of both layouts, with those of each in a group.
+pub fn two_groups(first: [(Str, Str, Int, Int)], second: [(Str, Str, Int, Int)]) -> Board {
+  pieces = board_of(first + second).pieces
+  regrouped(pieces, List.filled(first.size, 0) + List.filled(second.size, 1))
+}
+
 pub fn positions(board: Board) -> List<(Int, Int)> {
   board.pieces.map(piece => (Int(piece.x), Int(piece.y)))
 }

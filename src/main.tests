@@ -187,6 +187,20 @@ test "a version that looks like an earlier one is that one" with scenarios {
   })
 }
 
+test "a direction mark or a tab refuses the file, even in a label that looks known" with scenarios {
+  with_machine(() => {
+    write_scraps("first.txt", [("Old pier", "1.0", "ab")])
+    quit(open("world first.txt"))
+    saved = read_file("world/archive.json")
+
+    write_scraps("second.txt", [each(("B", "1.0\u{200e}", "ab"), ("Old\tpier", "1.0", "ab"))])
+    reason = "the scrap's name, version or source has a control character"
+    expect run_command("world second.txt")
+      == CommandResult { exit_code: 1, stderr: "lostmap: second.txt, line 1: {reason}\n" }
+    expect read_file("world/archive.json") == saved
+  })
+}
+
 test "a version that only means the same is another one" with scenarios {
   with_machine(() => {
     write_scraps("three.txt", [
@@ -398,6 +412,28 @@ test "e doesn't overwrite notes whose title starts as an export's does" with sce
     press(process, "e", "map.txt isn't an earlier export")
     quit(process)
     expect read_file("world/map.txt") == notes and read_file("world/sources.jsonl") is none
+  })
+}
+
+test "e replaces an emptied export, but not one whose line ends were changed" with scenarios {
+  with_machine(() => {
+    write_scraps("one.txt", [("A", "1", "ab")])
+    process = open("world one.txt")
+    press(process, "e", "Exported 1 region")
+    map = read_file("world/map.txt") else panic("it was exported")
+    sources = read_file("world/sources.jsonl")
+
+    write_file("world/map.txt", map.replace("\n", "\r\n"))
+    press(process, "e", "map.txt isn't an earlier export")
+
+    write_file("world/map.txt", "")
+    write_file("world/sources.jsonl", "")
+    press(process, "e", "Exported 1 region")
+    expect read_file("world/map.txt") == map and read_file("world/sources.jsonl") == sources
+
+    press(process, "Xe", "Exported 0 regions")
+    expect read_file("world/sources.jsonl") == ""
+    quit(process)
   })
 }
 

@@ -1,6 +1,7 @@
 // What's said when agreeing cells don't hold a group together, or wouldn't.
 import ../app { App }
-import ../fixtures { locked, scrap_of }
+import ../archive
+import ../fixtures { locked, scrap_of, two_groups }
 import ../legend { Legend }
 import ./driver { type_keys }
 
@@ -33,4 +34,15 @@ test "the warning names two locked scraps that no chain joins, and hidden cells 
   board.add([scrap_of("Loose", "1", "z")])
   var app = App.new(board, Legend.new())
   expect type_keys(edit app, "").contains("No agreeing cells join A and D.")
+}
+
+test "the warning is about the larger group, and goes at the first key" {
+  board = two_groups(
+    [("1", "ab", 0, 0), ("1", "cd", 1, 0)],
+    [("1", "ab", 0, 5), ("1", "bc", 1, 5), ("1", "xy", 2, 5)],
+  )
+
+  var app = App.new(archive.decode(archive.Archive { board }.encode()).board, Legend.new())
+  expect type_keys(edit app, "").contains("No agreeing cells join C and E.")
+  expect not type_keys(edit app, "o").contains("No agreeing cells")
 }

@@ -103,6 +103,13 @@ test "keys with Ctrl or Alt are no answer to c" {
   expect type_keys(edit app, "#").contains("Corrected B at 3,1 from * to #.")
 }
 
+test "pasted text is no answer to c" {
+  var app = inspecting_b(locked(slip))
+  expect type_keys(edit app, "c\x1b[200~#\x1b[201~").contains("Type the tile for B at 3,1.")
+  expect app.board == locked(slip)
+  expect type_keys(edit app, "#").contains("Corrected B at 3,1 from * to #.")
+}
+
 test "the sources scroll while c waits for an answer" {
   var app = crowded()
   expect type_keys(edit app, "ic{page_down}").contains("b Z ")

@@ -1,5 +1,6 @@
 // The canvas, the sidebar and the help.
 import extra/term_ui as ui
+import ../export
 import ../geometry { Point }
 import ./driver {
   app_of, disputed, page_down, render, render_without_request, right, shift_tab, three_strips,
@@ -42,6 +43,16 @@ test "the canvas can show one version at a time" {
   expect screen.contains("Version 1 only") and screen.contains("a b!T ")
   expect type_keys(edit app, "v").contains("a b W ")
   expect type_keys(edit app, "v").contains("All versions")
+}
+
+test "versions are in order as text, and not as numbers" {
+  var app = app_of([("2", "ab", 0, 0), ("10", "ab", 0, 0)])
+  for title in ["Version 10 only", "Version 2 only", "All versions"] {
+    expect type_keys(edit app, "v").contains(title)
+  }
+
+  expect type_keys(edit app, "\r").contains("Locked to B.")
+  expect export.map_text(app.archive()).contains("Combined map (10, 2)")
 }
 
 test "another version's cells aren't passed off as hidden ones" {

@@ -1,6 +1,6 @@
 // The list of fits.
 import ../fixtures { east, positions, west }
-import ./driver { app_of, app_of_rows, listed, three_strips, type_keys }
+import ./driver { app_of, app_of_rows, listed, shift_tab, three_strips, type_keys }
 
 test "a fit is only a preview until it's accepted" {
   var app = three_strips()
@@ -28,4 +28,12 @@ test "Enter locks a fit, and Space only places it" {
   expect positions(app.board)[0] == (-2, 30) and app.board.groups().size == 3
   expect type_keys(edit app, "f\rf\r").contains("3 scraps in 1 group")
   expect type_keys(edit app, "f").contains("Nothing fits it yet.")
+}
+
+test "r, a and X do nothing in the list of fits, and Shift-Tab wraps around" {
+  var app = app_of_rows(["ab", "ab", "ab"])
+  screen = type_keys(edit app, "f")
+  before = copy app
+  expect type_keys(edit app, each("r", "a", "X")) == screen and app == before
+  expect type_keys(edit app, "{shift_tab}\r").contains("Locked to C.")
 }

@@ -1,7 +1,7 @@
 // A cell's sources, and the record of disagreements.
 import extra/term_ui as ui
 import ../app { App }
-import ../fixtures { board_of, locked }
+import ../fixtures { board_of, locked, two_groups }
 import ../geometry { Point }
 import ../legend { Legend }
 import ./driver { app_of, crowded, disputed, listed, page_down, render, three_strips, type_keys }
@@ -101,4 +101,17 @@ test "the sources mark the selected scrap, and no other" {
   )
 
   expect listed(type_keys(edit app, typed), below: "1: tied").join("; ") == expected
+}
+
+test "the larger group's disagreements come first, and the list wraps around" {
+  board = two_groups(
+    [("1", "ab", 0, 0), ("1", "ac", 0, 0)],
+    [("1", "de", 0, 5), ("1", "df", 0, 5), ("1", "de", 0, 5)],
+  )
+
+  var app = App.new(board, Legend.new())
+  first = type_keys(edit app, "d")
+  expect first.contains("Disagreement 1 of 2") and first.contains(">e C ")
+  last = type_keys(edit app, "k")
+  expect last.contains("Disagreement 2 of 2") and last.contains(">b A ")
 }

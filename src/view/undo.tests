@@ -2,7 +2,7 @@
 import ../app { App }
 import ../fixtures { positions }
 import ../geometry { Point }
-import ./driver { app_of, disputed, three_strips, type_keys }
+import ./driver { app_of, app_of_rows, disputed, three_strips, type_keys }
 
 const all_keys = "hjklHJKL\t\t\r\r\r fffnrguXtidvozZ\x1b\x1b".char_list()
 
@@ -48,4 +48,13 @@ test "whatever is typed, groups keep their shapes, and it can all be undone" (ch
 
   _ = type_keys(edit app, "z".repeat(typed.size))
   expect app.board == start
+}
+
+test "X selects the scrap before, or else the next, and undo brings the selection back" {
+  var app = app_of_rows(["a", "b", "c"])
+  start = copy app.board
+  expect type_keys(edit app, "\tX").contains("Removed B.") and app.piece().scrap.name == "A"
+  expect type_keys(edit app, "X").contains("Removed A.") and app.piece().scrap.name == "C"
+  _ = type_keys(edit app, "zz")
+  expect app.board == start and app.piece().scrap.name == "B"
 }
