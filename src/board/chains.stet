@@ -15,8 +15,9 @@ spec fn agree(a: Piece, b: Piece) -> Bool {
   any point: Point { agree_at(a, b, point) }
 }
 
-// No agreeing cell joins a scrap on this side to a locked one that isn't. A chain joins two scraps
-// exactly when no such side has just one of them.
+// This is how the claims define a chain, with no need to spell out its steps. A side is a set of
+// pieces, and it's cut off if none of them agrees with a locked piece outside it. A chain joins two
+// pieces exactly when no side that's cut off has just one of them.
 spec fn is_cut_off(pieces: [Piece], side: [Size]) -> Bool {
   every i, a in pieces {
     every j, b in pieces {
@@ -112,4 +113,73 @@ pub fn Board.unjoined_pair(self) -> (Size, Size)? {
   }
 
   none
+}
+
+// Returns whether a change to one piece breaks a chain. It does if that piece is left with no chain
+// to a locked one that it agreed with. Counting the clusters wouldn't tell, since the change may
+// also join two of them.
+fn breaks_chain(before: Board, after: Board, index: Size) -> Bool {
+  require index < before.pieces.size and after.pieces.size == before.pieces.size
+
+  claim if not result and changes_only_scrap(before.pieces, after.pieces, index) {
+    keeps_chains(before.pieces, after.pieces)
+  }
+
+  claim if result {
+    any mate, piece in before.pieces {
+      mate != index
+        and piece.group == before.pieces[index].group
+        and agree(before.pieces[index], piece)
+        and not agree(after.pieces[index], after.pieces[mate])
+    }
+  }
+
+  members = before.members(before.pieces[index].group)
+  unlinked = members.filter(mate => {
+    agree_somewhere(before.pieces[index], before.pieces[mate])
+      and not agree_somewhere(after.pieces[index], after.pieces[mate])
+  })
+
+  // Most corrections lose no link, and a large group takes a while to search.
+  if unlinked.is_empty() { return false }
+
+  clusters = after.clusters(members, :agreement)
+  joined = clusters.first_where(cluster => cluster.has(index)) else panic("it's in its own group")
+  if not unlinked.all(mate => joined.has(mate)) { return true }
+
+  prove every mate, piece in before.pieces {
+    if piece.group == before.pieces[index].group and agree(before.pieces[index], piece) {
+      joined.has(mate) or agree(after.pieces[index], after.pieces[mate])
+    }
+  }
+
+  prove if changes_only_scrap(before.pieces, after.pieces, index) {
+    keeps_chains(before.pieces, after.pieces)
+  } by {
+    neighbors_suffice(before.pieces, after.pieces, index)
+  }
+
+  false
+}
+
+// Every chain lasts if the changed piece still has one to each piece that it agreed with.
+proof fn neighbors_suffice(before: [Piece], after: [Piece], index: Size) {
+  require index < before.size and changes_only_scrap(before, after, index)
+  require every side: List<Size> {
+    every mate, piece in before {
+      if is_cut_off(after, side)
+          and piece.group == before[index].group
+          and agree(before[index], piece) {
+        side.has(mate) == side.has(index)
+      }
+    }
+  }
+
+  claim keeps_chains(before, after)
+}
+
+spec fn changes_only_scrap(before: [Piece], after: [Piece], index: Int) -> Bool {
+  after.size == before.size and every i, piece in before {
+    after[i].group == piece.group and (i == index or after[i] == piece)
+  }
 }
