@@ -1,6 +1,8 @@
 // The state of the interface, and what the archivist can do to it. There are no ports here.
 import ./archive { Archive }
-import ./board { Board, BreaksChain, OffCanvas, Piece, RuledOut, keeps_locks, keeps_offsets }
+import ./board {
+  Board, BreaksChain, Group, OffCanvas, Piece, RuledOut, is_whole_group, keeps_locks, keeps_offsets,
+}
 import ./fit { Fit }
 import ./geometry { Point }
 import ./history { History, Snapshot }
@@ -77,6 +79,8 @@ pub fn App.archive(self) -> Archive { Archive { board: @board, legend: @legend }
 
 pub fn App.piece(self) -> Piece { @board.pieces[@selected] }
 
+pub fn App.group(self) -> Group { @board.group_of(@selected) }
+
 pub fn App.shown_board(self) -> read Board {
   if @mode is :suggesting(suggestions) { suggestions.preview } else { @board }
 }
@@ -85,7 +89,7 @@ pub fn App.cursor(self) -> Point? {
   if @mode is :inspecting(_) | :correcting(_) | :reviewing(_) { @focus() } else { none }
 }
 
-pub fn App.contact(self) -> Contact? { overlap.best_contact(@board, @piece().group, @rarity) }
+pub fn App.contact(self) -> Contact? { overlap.best_contact(@board, @group(), @rarity) }
 
 // Keeps the point of interest in view. While it's moved step by step, the canvas scrolls as little
 // as it can. After a jump, it's put in the middle.
@@ -112,9 +116,9 @@ pub fn App.focus(self) -> Point? {
       // The seam is what has to be judged, and it may be far from the selected scrap.
       board = suggestions.preview
       target = board.pieces[suggestions.fits[suggestions.chosen].contact.piece].area()
-      areas = board.members(@piece().group).map(index => board.pieces[index].area())
-      nearest = areas.max_by(area => area.shared_cells(target)) else panic("a group has a member")
-      (nearest.intersection(target) else panic("a fit overlaps its contact")).center()
+      nearest = @group().best_member(index => board.pieces[index].area().shared_cells(target))
+      seam = board.pieces[nearest].area().intersection(target)
+      (seam else panic("a fit overlaps its contact")).center()
     }
   }
 }
@@ -135,15 +139,15 @@ pub fn App.slide(edit self, shift: Point) {
     }
   }
 
-  @board.move_group(@piece().group, shift)
+  @board.move_group(@group(), shift)
   @is_sliding = true
 }
 
 // Goes to the first scrap of the next group.
 pub fn App.select_next_group(edit self) {
   groups = @board.groups()
-  current = groups.find_where(members => members.has(@selected)) else panic("it's in a group")
-  @selected = groups[(current + 1) % groups.size][0]
+  current = groups.find_where(group => group.members.has(@selected)) else panic("it's in a group")
+  @selected = groups[(current + 1) % groups.size].earliest()
 }
 
 // Locks the selected group to the one that it matches best.
@@ -156,9 +160,8 @@ pub fn App.lock(edit self) {
 }
 
 fn App.lock_to(edit self, contact: Contact) {
-  other = @board.pieces[contact.piece]
-  @board.lock(other.group, @piece().group)
-  @say("Locked to {other.scrap.name}.")
+  @board.lock(@board.group_of(contact.piece), @group())
+  @say("Locked to {@board.pieces[contact.piece].scrap.name}.")
   disagreements = contact.tally.conflicts + contact.tally.changes
   if disagreements > 0 {
     @message.add(" They disagree on {disagreements.with_noun("cell", "cells")}.")
@@ -168,7 +171,7 @@ fn App.lock_to(edit self, contact: Contact) {
 pub fn App.suggest(edit self) {
   claim @board == old @board
 
-  fits = fit.suggest(@board, @piece().group, @rarity)
+  fits = fit.suggest(@board, @group(), @rarity)
   if fits.is_empty() { return @say("Nothing fits it yet.") }
 
   previous_focus = @focus()
@@ -177,7 +180,7 @@ pub fn App.suggest(edit self) {
 }
 
 pub fn App.preview(edit self, take fits: List<Fit>, chosen: Size) {
-  preview = fits[chosen].apply(@board, @piece().group)
+  preview = fits[chosen].apply(@board, @group())
   @mode = :suggesting(Suggestions { fits, chosen, preview })
 }
 
@@ -187,7 +190,7 @@ pub fn App.accept(edit self, suggestions: Suggestions, locks: Bool) {
 }
 
 fn App.take_fit(edit self, chosen: Fit, locks: Bool) {
-  @board = chosen.apply(@board, @piece().group)
+  @board = chosen.apply(@board, @group())
   if locks {
     @lock_to(chosen.contact) catch RuledOut { .. } { panic("a fit isn't ruled out") }
   }
@@ -213,7 +216,8 @@ pub fn App.assemble(edit self, run: Assembly) {
       and chosen.grade is :sure
       and any fit.suggest(board, group, rarity) returned fits {
         identical(board, app.board)
-          and app.board.pieces.get(app.selected)?.group == group
+          and app.board.pieces.get(app.selected)?.group == group.id
+          and is_whole_group(board.pieces, group)
           and identical(rarity, app.rarity)
           and fits.first() == chosen
       }
@@ -221,7 +225,7 @@ pub fn App.assemble(edit self, run: Assembly) {
 
   if run.outcome is not none { return @stop_assembly(run) }
 
-  fits = fit.suggest(@board, @piece().group, @rarity)
+  fits = fit.suggest(@board, @group(), @rarity)
   if fits.is_empty() or fits[0].grade is not :sure {
     outcome = if run.locks == 0 { "No fit is sure." } else { run.summary() }
     return @show_assembly(Assembly { locks: run.locks, outcome })
@@ -254,7 +258,7 @@ fn Assembly.summary(self) -> Text { "Locked {@locks.with_noun("fit", "fits")}." 
 
 // Closes the list too, since the fits have to be found and graded afresh.
 pub fn App.rule_out(edit self, suggestions: Suggestions) {
-  ruling = suggestions.fits[suggestions.chosen].ruling(@board, @piece().group)
+  ruling = suggestions.fits[suggestions.chosen].ruling(@board, @group())
   @board.rule_out(ruling) catch _ { panic("a fit is between two groups") }
   @mode = :arranging
   @say("Ruled out {@board.describe(ruling)}.")
@@ -274,13 +278,12 @@ pub fn App.take_back(edit self, chosen: Size) {
 
 // Leaves the largest group where it is, and lays out the others below it.
 pub fn App.tidy(edit self) {
-  others = @board.groups()[1..].map(members => @board.pieces[members[0]].group)
-  @board.set_aside(others)
+  @board.set_aside(@board.groups()[1..])
   @say("No groups overlap now.")
 }
 
 pub fn App.unlock(edit self) {
-  if @board.members(@piece().group).size == 1 { return @say("It isn't locked to anything.") }
+  if @group().is_loose() { return @say("It isn't locked to anything.") }
 
   groups_before = @board.groups().size
   @board.unlock(@selected)

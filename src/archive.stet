@@ -59,7 +59,7 @@ Saved is Json { is_saved = true }
 
 pub fn Archive.encode(self) -> Text {
   var numbers = Map<Int, Size>()
-  for index, members in @board.groups() { numbers[@board.pieces[members[0]].group] = index + 1 }
+  for (number, group) in @board.numbered_groups() { numbers[group.id] = number }
 
   tiles = @legend.entries.map((tile, entry) => {
     SavedTile { tile, color: entry.color.name, name: entry.name }

@@ -1,4 +1,4 @@
-import ./fixtures { Small, board_of, locked, ruling_of, scrap_of }
+import ./fixtures { Small, board_of, locked, memberships, ruling_of, scrap_of }
 
 const pier = "tile: ~ blue water\nscrap: Pier\nversion: 1\nsource: \"Ann\"\n~=\n?♣\n"
 
@@ -126,7 +126,7 @@ test "an archive reads back with its tiles, scraps, positions and groups" {
   var archive = Archive { board: locked([("1", "ab", -7, 3), ("2", "b?", -6, 3)]) }
   archive.add(transcript.parse(pier))
   restored = decode(archive.encode())
-  expect restored.legend == archive.legend and restored.board.groups() == [[0, 1], [2]]
+  expect restored.legend == archive.legend and memberships(restored.board) == [[0, 1], [2]]
   expect restored.board.pieces.map(piece => Piece { ..piece, group: 0 })
     == archive.board.pieces.map(piece => Piece { ..piece, group: 0 })
 }
@@ -148,7 +148,7 @@ test "a damaged archive is refused" {
 
 test "a group opens even if no cell of it agrees, but not if its scraps only touch" {
   text = Archive { board: locked([("1", "ab", 0, 0), ("1", each("Xc", "?c"), 1, 0)]) }.encode()
-  expect decode(text).board.groups() == [[0, 1]]
+  expect memberships(decode(text).board) == [[0, 1]]
   expect refusal_of(text.replace(`"x": 1`, `"x": 2`)) == "the scraps of group 1 don't hold together"
 }
 

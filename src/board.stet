@@ -9,7 +9,7 @@ import ./scrap { Scrap, Tile, differs_only_at }
 pub type Coordinate = Int where -1_000_000_000 <= it <= 1_000_000_000
 
 // A scrap on the canvas, with its top left cell at x and y. Pieces that are locked together have
-// the same group, and a loose piece is a group by itself.
+// the same `group`, which is their Group's id.
 pub data Piece { scrap: Frozen<Scrap>, x: Coordinate, y: Coordinate, group: Int }
 
 pub fn Piece.area(self) -> Rect {
@@ -32,10 +32,8 @@ pub data Scattered { group: Int }
 // enough for that, since an older release let a correction take away a lock's last agreeing cell.
 pub fn Board.of(take pieces: List<Piece>) -> Board {
   board = Board { pieces }
-  for members in board.groups() {
-    if board.clusters(members, :overlap).size > 1 {
-      fail Scattered { group: board.pieces[members[0]].group }
-    }
+  for group in board.groups() {
+    if board.clusters(group.members, :overlap).size > 1 { fail Scattered { group: group.id } }
   }
 
   board
@@ -55,14 +53,14 @@ pub fn Board.add(edit self, scraps: [Scrap]) {
 
   origin = Point { x: 0, y: 0 }
   rects = scraps.map(scrap => Rect.new(origin, scrap.width, scrap.rows.size))
-  first_group = @unused_group()
+  first_id = @unused_group_id()
   var added = List<Piece>()
   for index, corner in geometry.shelve(rects, @bounds(@everything())) {
     added.push(Piece {
       scrap: Frozen.of(scraps[index]),
       x: Coordinate.of(corner.x) else fail OffCanvas {},
       y: Coordinate.of(corner.y) else fail OffCanvas {},
-      group: first_group + index,
+      group: first_id + index,
     })
   }
 

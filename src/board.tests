@@ -1,5 +1,5 @@
 import ./fixtures {
-  Sketch, Small, board_locked_anywhere, board_locked_by_agreement, board_of, locked,
+  Sketch, Small, board_locked_anywhere, board_locked_by_agreement, board_of, locked, memberships,
   mostly_in_one_group, positions, ruling_of, scrap_of,
 }
 import ./model
@@ -8,13 +8,13 @@ test "new scraps are loose, and lie apart below the rest" {
   var board = board_of([("1", "ab cd", 5, 5)])
   board.add([scrap_of("B", "1", "abc"), scrap_of("C", "1", "a b")])
   expect positions(board) == [(5, 5), (5, 9), (10, 9)]
-  expect board.pieces.all(piece => board.members(piece.group).size == 1)
+  expect board.everything().all(index => board.group_of(index).is_loose())
 }
 
 test "a group moves as one, and stops as one at the edge" {
   var board = board_of([("1", "ab", 0, 0), ("1", "bc", 1, 0), ("1", "z", 9, 9)])
-  group = board.pieces[0].group
-  board.lock(group, board.pieces[1].group)
+  board.lock(board.group_of(0), board.group_of(1))
+  group = board.group_of(0)
   board.move_group(group, Point { x: -4, y: 2 })
   expect positions(board) == [(-4, 2), (-3, 2), (9, 9)]
   expect board.move_group(group, Point { x: 1_000_000_004, y: 0 }) fails OffCanvas {}
@@ -34,16 +34,16 @@ test "a survey has each scrap's reading, inside the area only" {
 
 test "a scrap comes out of its group, and the rest stay locked" {
   var board = locked([("1", "abc", 0, 0), ("1", "bcd", 1, 0), ("1", "cde", 2, 0)])
-  expect board.groups() == [[0, 1, 2]]
+  expect memberships(board) == [[0, 1, 2]]
   board.unlock(1)
-  expect board.groups() == [[0, 2], [1]] and positions(board) == [(0, 0), (1, 0), (2, 0)]
+  expect memberships(board) == [[0, 2], [1]] and positions(board) == [(0, 0), (1, 0), (2, 0)]
 }
 
 test "without the scrap that joined them, two parts come apart" {
   // The first and the last overlap, but only where both are unknown.
   var board = locked([("1", "ab?", 0, 0), ("1", "bcd", 1, 0), ("1", "?de", 2, 0)])
   board.remove(1)
-  expect board.groups() == [[0], [1]] and positions(board) == [(0, 0), (2, 0)]
+  expect memberships(board) == [[0], [1]] and positions(board) == [(0, 0), (2, 0)]
 }
 
 test "after an unlock, the scraps that still hold together stay locked" (sketches: List<Sketch>) {
@@ -82,9 +82,9 @@ test "a ruling stops a lock at its offset alone, however the groups have grown" 
   var board = board_of([("1", "ab", 0, 0), ("1", "bc", 1, 0), ("1", "cd", 2, 0), ("1", "de", 3, 0)])
   ruling = each(ruling_of(0, 3, -3, 0), ruling_of(3, 0, 3, 0))
   board.rule_out(ruling)
-  (left, right) = (board.pieces[1].group, board.pieces[2].group)
-  board.lock(left, board.pieces[0].group)
-  board.lock(right, board.pieces[3].group)
+  board.lock(board.group_of(1), board.group_of(0))
+  board.lock(board.group_of(2), board.group_of(3))
+  (left, right) = (board.group_of(1), board.group_of(2))
   expect board.lock(left, right) fails RuledOut { ruling }
   expect board.groups().size == 2
 
@@ -141,7 +141,7 @@ test "a correction can't trade one chain for another" {
 test "a lock with no agreeing cell holds until a scrap leaves the group" {
   var board = locked([("1", "aX", 0, 0), ("1", "bc", 1, 0), ("1", "cd", 2, 0)])
   board.correct(0, Point { x: 1, y: 0 }, 'Y')
-  expect board.groups() == [[0, 1, 2]]
+  expect memberships(board) == [[0, 1, 2]]
   board.unlock(2)
-  expect board.groups() == [[0], [1], [2]]
+  expect memberships(board) == [[0], [1], [2]]
 }

@@ -47,7 +47,7 @@ pub fn draw(edit frame: Frame, app: App) {
 fn draw_names(edit frame: Frame, board: Board, selected: Size, visible: Rect, cell_width: Size) {
   for index, piece in board.pieces {
     if piece.area().intersection(visible) is none { continue }
-    if index != selected and board.members(piece.group).size > 1 { continue }
+    if index != selected and not board.group_of(index).is_loose() { continue }
 
     name = tui.truncate(piece.scrap.name, piece.scrap.width * cell_width)
     style = if index == selected { Style { reverse: true } } else { Style { dim: true } }

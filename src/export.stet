@@ -2,7 +2,7 @@
 // Each group is a region of its own, since nothing says where one group lies from another.
 import json { Json }
 import ./archive { Archive }
-import ./board { Board }
+import ./board { Board, Group }
 import ./cell { Outcome, Reading }
 import ./geometry { Point, Rect }
 import ./provenance { Dispute, Source, Testimony }
@@ -36,25 +36,25 @@ pub fn map_text(archive: Archive) -> Text {
   for tile, _ in archive.legend.entries { text.add("  {archive.legend.describe(tile)}\n") }
 
   disputes = provenance.disputes(board)
-  for index, members in board.groups() {
-    text.add("\n\nREGION {index + 1}\n")
-    text.add(region_text(board, members))
-    text.add(disputes_text(board, disputes.filter(dispute => dispute.group_number == index + 1)))
+  for (number, group) in board.numbered_groups() {
+    text.add("\n\nREGION {number}\n")
+    text.add(region_text(board, group))
+    text.add(disputes_text(board, disputes.filter(dispute => dispute.group_number == number)))
   }
 
   text
 }
 
-fn region_text(board: Board, members: [Size]) -> Text {
-  area = board.bounds(members) else panic("a group has a member")
-  cells = board.survey(members, area)
-  versions = board.versions(members)
+fn region_text(board: Board, group: Group) -> Text {
+  area = board.area_of(group)
+  cells = board.survey(group.members, area)
+  versions = board.versions(group.members)
   var text = "\nCombined map ({versions.join(", ")})\n"
   text.add(grid_text(area, cells, readings => cell.combined(readings)))
   if versions.size > 1 {
     for version in versions {
       own = board.survey(
-        members.filter(index => board.pieces[index].scrap.version == version),
+        group.members.filter(index => board.pieces[index].scrap.version == version),
         area,
       )
       text.add("\nVersion {version} alone\n")
@@ -63,7 +63,7 @@ fn region_text(board: Board, members: [Size]) -> Text {
   }
 
   text.add("\nScraps\n")
-  for index in members {
+  for index in group.members {
     scrap = board.pieces[index].scrap
     place = area.place_of(board.pieces[index].area().corner())
     source = if scrap.source.is_empty() { "" } else { ": {scrap.source}" }
@@ -141,13 +141,13 @@ pub fn starts_as_sources(heading: [Text]) -> Bool {
 // Returns the text of sources.jsonl, which has a line for each cell that a scrap covers.
 pub fn sources_text(board: Board) -> Text {
   var text = ""
-  for index, members in board.groups() {
-    area = board.bounds(members) else panic("a group has a member")
-    cells = board.survey(members, area)
+  for (number, group) in board.numbered_groups() {
+    area = board.area_of(group)
+    cells = board.survey(group.members, area)
     for point in cells.keys().sorted_by(key => (key.y, key.x)) {
       place = area.place_of(point)
       text.add(json.encode(TracedCell {
-        region: index + 1,
+        region: number,
         column: place.x,
         row: place.y,
         shows: cell.combined(cells[point]).char(),

@@ -1,5 +1,7 @@
 import ./board { Piece }
-import ./fixtures { Sketch, board_locked_anywhere, locked, mostly_in_one_group, scrap_of }
+import ./fixtures {
+  Sketch, board_locked_anywhere, locked, memberships, mostly_in_one_group, scrap_of,
+}
 import ./model
 import ./transcript
 
@@ -70,6 +72,13 @@ fn maps_titled(text: Str, title: Str) -> List<List<List<Char>>> {
   })
 }
 
+fn corner_of(pieces: [Piece]) -> Point {
+  Point {
+    x: pieces.map(piece => piece.x).min() else panic("there's a piece"),
+    y: pieces.map(piece => piece.y).min() else panic("there's a piece"),
+  }
+}
+
 test "the map and the scraps are traced to each other, cell for cell" (sketches: List<Sketch>) {
   board = board_locked_anywhere(sketches.first_items(8))
   maps = maps_titled(map_text(Archive { board }), "Combined map")
@@ -79,15 +88,15 @@ test "the map and the scraps are traced to each other, cell for cell" (sketches:
   var seen = Set<(Text, Int, Int)>()
   for line in lines {
     expect maps[line.region - 1][line.row - 1][line.column - 1] == line.shows
-    members = board.groups()[line.region - 1].map(index => board.pieces[index])
-    left = members.map(piece => piece.x).min() else panic("a group has a member")
-    top = members.map(piece => piece.y).min() else panic("a group has a member")
+    members = memberships(board)[line.region - 1].map(index => board.pieces[index])
+    corner = corner_of(members)
     sources = line.versions.flat_map(version => version.sources)
     expect "?!≠".contains("{line.shows}") or sources.any(source => source.tile == line.shows)
     for source in sources {
       piece = members.first_where(each => each.scrap.name == source.scrap) else panic("it's there")
       expect piece.scrap.rows[source.row - 1][source.column - 1] == source.tile
-      expect (piece.x + source.column, piece.y + source.row) == (left + line.column, top + line.row)
+      expect (piece.x + source.column, piece.y + source.row)
+        == (corner.x + line.column, corner.y + line.row)
       seen.add((source.scrap, source.column, source.row))
     }
   }
@@ -121,14 +130,10 @@ test "each region's maps and disagreements are the plain model's" (sketches: Lis
   board = board_locked_anywhere(mostly_in_one_group(sketches.first_items(10)))
   regions = map_text(Archive { board }).split_text("REGION").list()[1..].map(part => Text(part))
   expect regions.size == Set.of(model.grouping(board.pieces)).size
-  for index, members in board.groups() {
+  for index, members in memberships(board) {
     region = regions[index]
     pieces = members.map(member => board.pieces[member])
-    corner = Point {
-      x: pieces.map(piece => piece.x).min() else panic("a group has a member"),
-      y: pieces.map(piece => piece.y).min() else panic("a group has a member"),
-    }
-
+    corner = corner_of(pieces)
     expect maps_titled(region, "Combined map").map(map => padded(map))
       == [model_map(pieces, corner)]
     for version in ["1", "2"] {

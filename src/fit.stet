@@ -1,6 +1,6 @@
 // Suggests where a group belongs, by scoring it against every other group at every offset.
 import cores
-import ./board { Board, Ruling, is_rigid_motion, is_ruled_out }
+import ./board { Board, Group, Ruling, is_rigid_motion, is_ruled_out }
 import ./cell { Reading }
 import ./geometry { Point, Rect }
 import ./grade { Grade, is_earned }
@@ -14,39 +14,40 @@ pub data Fit { shift: Point, contact: Contact, grade: Grade }
 
 // Returns the best fits, by grade, then by score, and then by the other group's earliest scrap.
 // A fit scores above 0, and isn't ruled out.
-pub fn suggest(board: Board, group: Int, rarity: Rarity) -> List<Fit> {
+pub fn suggest(board: Board, ours: Group, rarity: Rarity) -> List<Fit> {
   claim every fit in result {
     board.pieces.get(fit.contact.piece) is some(target)
-      and not is_ruled_out(board, group, target.group, fit.shift)
+      and not is_ruled_out(board, ours.id, target.group, fit.shift)
   }
 
   // A grade is never given on too little evidence, by the counts that the list shows.
   claim every fit in result { is_earned(fit.grade, fit.contact.tally) }
 
-  ours = board.members(group)
-  others = board.groups().filter(members => board.pieces[members[0]].group != group)
+  others = board.groups().filter(theirs => theirs.id != ours.id)
   var our_kinds = Kinds {}, their_kinds = Kinds {}
   our_sheet = Sheet.new(board, ours, edit our_kinds)
   var sheets = List<Sheet>()
-  for members in others { sheets.push(Sheet.new(board, members, edit their_kinds)) }
+  for theirs in others { sheets.push(Sheet.new(board, theirs, edit their_kinds)) }
 
   unit = our_sheet.score_unit()
   worths = cores.map(our_kinds.readings, kind => their_kinds.worths_against(kind, rarity, unit))
   found = cores.map(List.filled_by(sheets.size, other => other), other => {
-    ruled_out = board.ruled_out_shifts(group, board.pieces[others[other][0]].group)
+    ruled_out = board.ruled_out_shifts(ours, others[other])
     shortlist = Shortlist.new(other, our_sheet, sheets[other], worths, ruled_out)
     shortlist.graded(shift => overlap.tally(board, ours, others[other], rarity, shift))
   })
 
   prove every best in found {
-    every candidate in best { is_sound(board, group, ours, others, rarity, candidate) }
+    every candidate in best { is_sound(board, ours, others, rarity, candidate) }
   }
 
   ranked = found
     .flat_map(best => best)
-    .sorted_by(candidate => (Int(candidate.grade), -candidate.score, others[candidate.other][0]))
+    .sorted_by(
+      candidate => (Int(candidate.grade), -candidate.score, others[candidate.other].earliest())
+    )
 
-  prove every candidate in ranked { is_sound(board, group, ours, others, rarity, candidate) }
+  prove every candidate in ranked { is_sound(board, ours, others, rarity, candidate) }
 
   ranked.first_items(max_fits).map(candidate => {
     contact = describe(board, ours, others[candidate.other], candidate.shift, rarity)
@@ -57,39 +58,41 @@ pub fn suggest(board: Board, group: Int, rarity: Rarity) -> List<Fit> {
 // The candidate isn't ruled out, and has the evidence for its grade.
 spec fn is_sound(
   board: Board,
-  group: Int,
-  ours: List<Size>,
-  others: [List<Size>],
+  ours: Group,
+  others: [Group],
   rarity: Rarity,
   candidate: Candidate,
 ) -> Bool {
   Candidate { other, shift, grade, .. } = candidate
   theirs = others.get(other) else return false
   (grade is :ungraded or is_earned(grade, overlap.tally(board, ours, theirs, rarity, shift)))
-    and every member in theirs {
-      board.pieces.get(member) is some(piece) and not is_ruled_out(board, group, piece.group, shift)
+    and every member in theirs.members {
+      board.pieces.get(member) is some(piece)
+        and not is_ruled_out(board, ours.id, piece.group, shift)
     }
 }
 
 // Returns the board with the two groups in place, but not locked. The smaller one moves, so that
 // the map grows where it lies, and any group that's in its way is set aside.
-pub fn Fit.apply(self, board: Board, group: Int) -> Board {
+pub fn Fit.apply(self, board: Board, group: Group) -> Board {
   claim if succeeds {
     is_rigid_motion(board.pieces, result.pieces) and result.rulings == board.rulings
   }
 
   // Whichever group moves, the two end up at the offset that was scored.
-  claim if succeeds and board.pieces.get(@contact.piece) is some(target) and target.group != group {
+  claim if succeeds
+      and board.pieces.get(@contact.piece) is some(target)
+      and target.group != group.id {
     every i, ours in board.pieces {
-      if ours.group == group {
+      if ours.group == group.id {
         result.pieces[i].x - result.pieces[@contact.piece].x == ours.x + @shift.x - target.x
           and result.pieces[i].y - result.pieces[@contact.piece].y == ours.y + @shift.y - target.y
       }
     }
   }
 
-  other = board.pieces[@contact.piece].group
-  (moving, shift) = if board.members(group).size <= board.members(other).size {
+  other = board.group_of(@contact.piece)
+  (moving, shift) = if group.members.size <= other.members.size {
     (group, @shift)
   } else {
     (other, @shift.negated())
@@ -97,36 +100,33 @@ pub fn Fit.apply(self, board: Board, group: Int) -> Board {
 
   var placed = board
   placed.move_group(moving, shift)
-  moved = placed.members(moving)
-  var in_the_way = Set<Int>()
+  var in_the_way = List<Group>()
   for index, piece in placed.pieces {
-    invariant not in_the_way.has(group) and not in_the_way.has(other)
+    invariant every each in in_the_way { each.id != group.id and each.id != other.id }
 
-    if piece.group != group and piece.group != other and placed.overlaps(index, moved) {
-      in_the_way.add(piece.group)
+    if piece.group == group.id or piece.group == other.id { continue }
+    if placed.overlaps(index, moving.members)
+        and not in_the_way.any(each => each.id == piece.group) {
+      in_the_way.push(placed.group_of(index))
     }
   }
 
-  placed.set_aside(in_the_way.keys())
+  placed.set_aside(in_the_way)
   placed
 }
 
 // Returns the ruling against this fit. It names the pair of pieces that share the most cells, and
 // of equal pairs, the one with our earliest piece, and then with their earliest.
-pub fn Fit.ruling(self, board: Board, group: Int) -> Ruling {
-  theirs = board.members(board.pieces[@contact.piece].group)
-  pairs = board.members(group).map(first => {
-    (
-      first,
-      theirs.max_by(second => @shared_cells(board, first, second))
-        else panic("a group has a member"),
-    )
-  })
-
-  (first, second) =
-    pairs.max_by(((a, b)) => @shared_cells(board, a, b)) else panic("a group has a member")
-
+pub fn Fit.ruling(self, board: Board, group: Group) -> Ruling {
+  other = board.group_of(@contact.piece)
+  first = group.best_member(ours => @shared_cells(board, ours, @partner_of(board, ours, other)))
+  second = @partner_of(board, first, other)
   Ruling { first, second, offset: board.offset(first, second).plus(@shift) }
+}
+
+// Returns the piece of the other group that this one of ours would share the most cells with.
+fn Fit.partner_of(self, board: Board, ours: Size, other: Group) -> Size {
+  other.best_member(theirs => @shared_cells(board, ours, theirs))
 }
 
 fn Fit.shared_cells(self, board: Board, ours: Size, theirs: Size) -> Int {
@@ -182,13 +182,14 @@ fn keep_if_best(edit best: List<Candidate>, candidate: Candidate, limit: Size) {
 }
 
 // The contact is named after the piece that most of the group would lie on.
-fn describe(board: Board, ours: [Size], theirs: [Size], shift: Point, rarity: Rarity) -> Contact {
-  claim theirs.has(result.piece)
+fn describe(board: Board, ours: Group, theirs: Group, shift: Point, rarity: Rarity) -> Contact {
+  claim theirs.members.has(result.piece)
   claim result.tally == overlap.tally(board, ours, theirs, rarity, shift)
 
-  areas = ours.map(index => board.pieces[index].area().moved(shift))
-  piece = theirs.max_by(index => areas.sum(area => area.shared_cells(board.pieces[index].area())))
-    else panic("a group has a member")
+  areas = ours.members.map(index => board.pieces[index].area().moved(shift))
+  piece = theirs.best_member(index => {
+    areas.sum(area => area.shared_cells(board.pieces[index].area()))
+  })
 
   Contact { piece, tally: overlap.tally(board, ours, theirs, rarity, shift) }
 }
@@ -227,10 +228,10 @@ fn Kinds.worths_against(self, ours: [Reading], rarity: Rarity, unit: Int) -> Lis
 data Sheet { area: Rect, rows: List<List<Spot>> }
 data Spot { column: Size, kind: Size }
 
-fn Sheet.new(board: Board, members: [Size], edit kinds: Kinds) -> Sheet {
-  area = board.bounds(members) else panic("a group has a member")
+fn Sheet.new(board: Board, group: Group, edit kinds: Kinds) -> Sheet {
+  area = board.area_of(group)
   var rows = List.filled(area.height(), List<Spot>())
-  for point, readings in board.survey(members, area) {
+  for point, readings in board.survey(group.members, area) {
     kind = kinds.number(readings) else continue
     rows[point.y - area.top].push(Spot { column: point.x - area.left, kind })
   }

@@ -6,7 +6,7 @@ import ./fixtures {
 import ./model
 
 fn fits_for_first(board: Board) -> List<Fit> {
-  suggest(board, board.pieces[0].group, Rarity.new(board))
+  suggest(board, board.group_of(0), Rarity.new(board))
 }
 
 test "a shrine outweighs a larger overlap of grass" {
@@ -38,9 +38,8 @@ test "a scrap fits one of another version, despite a change" {
 
 test "the smaller group moves, and a bystander makes room" {
   var board = board_of([("1", "ab", 0, 0), ("1", "bc", 1, 0), ("1", "cd", 9, 9), ("1", "z", 3, 0)])
-  group = board.pieces[0].group
-  board.lock(group, board.pieces[1].group)
-  placed = fits_for_first(board)[0].apply(board, group)
+  board.lock(board.group_of(0), board.group_of(1))
+  placed = fits_for_first(board)[0].apply(board, board.group_of(0))
   expect positions(placed) == [(0, 0), (1, 0), (2, 0), (0, 3)]
   expect placed.groups() == board.groups()
 }
@@ -48,14 +47,13 @@ test "the smaller group moves, and a bystander makes room" {
 test "the fits are the best that sliding by hand could find" (first: Sketch, rest: List<Sketch>) {
   board = board_locked_anywhere([first] + rest.first_items(5))
   rarity = Rarity.new(board)
-  group = board.pieces[0].group
-  ours = board.members(group)
+  ours = board.group_of(0)
   var scores = List<Int>()
-  for theirs in board.groups().filter(members => members != ours) {
+  for theirs in board.groups().filter(group => group != ours) {
     for y in -6..=6 {
       for x in -6..=6 {
         var slid = copy board
-        slid.move_group(group, Point { x, y })
+        slid.move_group(ours, Point { x, y })
         scores.push(overlap.tally(slid, ours, theirs, rarity).score)
       }
     }
@@ -63,7 +61,7 @@ test "the fits are the best that sliding by hand could find" (first: Sketch, res
 
   // A fit that has a grade goes ahead, whatever its score.
   var best = scores.filter(score => score > 0).sorted().reversed()
-  fits = suggest(board, group, rarity)
+  fits = suggest(board, ours, rarity)
   graded = fits.filter(fit => fit.grade is not :ungraded).map(fit => fit.contact.tally.score)
   for score in graded {
     best.remove(best.find(score) else panic("no slide has that score"))
@@ -72,13 +70,13 @@ test "the fits are the best that sliding by hand could find" (first: Sketch, res
   expect fits.map(fit => fit.contact.tally.score) == (graded + best).first_items(9)
   for fit in fits {
     var slid = copy board
-    slid.move_group(group, fit.shift)
-    theirs = board.members(board.pieces[fit.contact.piece].group)
+    slid.move_group(ours, fit.shift)
+    theirs = board.group_of(fit.contact.piece)
     expect overlap.tally(slid, ours, theirs, rarity) == fit.contact.tally
   }
 }
 
-fn expect_the_models_fits(board: Board, group: Int) {
+fn expect_the_models_fits(board: Board, group: Group) {
   firsts = model.grouping(board.pieces)
   listed = suggest(board, group, Rarity.new(board)).map(fit => {
     Tally { agreements, conflicts, changes, score, .. } = fit.contact.tally
@@ -91,17 +89,17 @@ fn expect_the_models_fits(board: Board, group: Int) {
     }
   })
 
-  expect listed == model.offers(board.pieces, board.rulings, group).first_items(9)
+  expect listed == model.offers(board.pieces, board.rulings, group.id).first_items(9)
 }
 
 test "the fits and their counts are the plain model's" (first: Sketch, rest: List<Sketch>) {
   board = board_locked_anywhere([first] + rest.first_items(6))
-  expect_the_models_fits(board, board.pieces[0].group)
+  expect_the_models_fits(board, board.group_of(0))
 }
 
 test "the fits and their grades are the plain model's" (first: Strip, rest: List<Strip>) {
   board = board_from_strips([first] + rest.first_items(4))
-  expect_the_models_fits(board, board.pieces[0].group)
+  expect_the_models_fits(board, board.group_of(0))
 }
 
 // Returns the other scrap, the grade and the score of each fit.
@@ -148,7 +146,7 @@ test "a fit that's nearly all changes keeps its exact score" {
     ("1", filler, 0, 9),
   ])
   expect listing(board) == ["B ungraded 60"]
-  expect_the_models_fits(board, board.pieces[0].group)
+  expect_the_models_fits(board, board.group_of(0))
 }
 
 test "grades come before scores" {
@@ -167,7 +165,7 @@ test "a clean fit and its rival count, even if ten fits outscore them" {
 
 test "equal fits go by the other group's earliest scrap, and not by its size" {
   var board = board_of(List.filled(4, ("1", west, 0, 0)))
-  board.lock(board.pieces[2].group, board.pieces[3].group)
+  board.lock(board.group_of(2), board.group_of(3))
   expect fits_for_first(board).map(fit => fit.contact.piece) == [1, 2]
 }
 
@@ -175,7 +173,7 @@ test "an offset that's ruled out is no fit from either side, and no rival" {
   var board = rows_of([west, west + west])
   board.rule_out(each(ruling_of(0, 1, 40, 0), ruling_of(1, 0, -40, 0)))
   (selected, down) = each((0, 3), (1, -3))
-  fits = suggest(board, board.pieces[selected].group, Rarity.new(board))
+  fits = suggest(board, board.group_of(selected), Rarity.new(board))
   expect fits.map(fit => (fit.shift, fit.grade)) == [(Point { x: 0, y: down }, Grade.sure)]
 }
 
@@ -190,7 +188,7 @@ test "whatever is ruled out, the fits are the plain model's" (
     _ = board.rule_out(ruling_of(a % count, b % count, x - 1, y - 1)) catch _ {}
   }
 
-  expect_the_models_fits(board, board.pieces[0].group)
+  expect_the_models_fits(board, board.group_of(0))
 }
 
 test "a fit's ruling names the plain model's pair, and rules out just that fit" (
@@ -198,22 +196,22 @@ test "a fit's ruling names the plain model's pair, and rules out just that fit" 
   rest: List<Sketch>,
 ) {
   board = board_locked_anywhere([first] + rest.first_items(6))
-  group = board.pieces[0].group
+  group = board.group_of(0)
   for fit in fits_for_first(board) {
     ruling = fit.ruling(board, group)
-    other = board.pieces[fit.contact.piece].group
-    expect model.ruled_pair(board.pieces, group, other, fit.shift.x, fit.shift.y)
+    other = board.group_of(fit.contact.piece)
+    expect model.ruled_pair(board.pieces, group.id, other.id, fit.shift.x, fit.shift.y)
       == (ruling.first, ruling.second)
-    expect model.breaks(board.pieces, ruling, group, other, fit.shift.x, fit.shift.y)
+    expect model.breaks(board.pieces, ruling, group.id, other.id, fit.shift.x, fit.shift.y)
   }
 }
 
 test "of equal pairs, a ruling names our earliest scrap first, and then theirs" {
   var board =
     board_of([("1", "abc", 0, 0), ("1", "cde", 2, 0), ("1", "cde", 2, 5), ("1", "abc", 0, 5)])
-  board.lock(board.pieces[0].group, board.pieces[1].group)
-  board.lock(board.pieces[2].group, board.pieces[3].group)
-  expect fits_for_first(board)[0].ruling(board, board.pieces[0].group) == ruling_of(0, 3, 0, 0)
+  board.lock(board.group_of(0), board.group_of(1))
+  board.lock(board.group_of(2), board.group_of(3))
+  expect fits_for_first(board)[0].ruling(board, board.group_of(0)) == ruling_of(0, 3, 0, 0)
 }
 
 // Makes one group of 30 rows, each seen by `depth` scraps, and then a loose scrap.
@@ -223,8 +221,8 @@ fn deep_board(versions: Int, depth: Int) -> Board {
   for index in 0..30 * depth {
     board.add([scrap_of("{index}", "{index % versions}", row)])
     piece = board.pieces[index]
-    board.move_group(piece.group, Point { x: -piece.x, y: index / depth - piece.y })
-    board.lock(board.pieces[0].group, piece.group)
+    board.move_group(board.group_of(index), Point { x: -piece.x, y: index / depth - piece.y })
+    board.lock(board.group_of(0), board.group_of(index))
   }
 
   board.add([scrap_of("Loose", "0", "abc")])
@@ -233,7 +231,7 @@ fn deep_board(versions: Int, depth: Int) -> Board {
 
 test "however many versions there are, fitting a scrap and a group takes 4 KB for a cell at most" {
   board = deep_board(versions: each(1, 7, 60), depth: each(1, 2, 3))
-  group = board.pieces[each(0, board.pieces.size - 1)].group
+  group = board.group_of(each(0, board.pieces.size - 1))
   limits = tasks.Limits { memory: 30 * 62 * 4096 }
   fits = tasks.isolated(limits: limits, () => suggest(board, group, Rarity.new(board)))
   expect fits[0].contact.tally.agreements == 3

@@ -16,7 +16,7 @@ pub fn board_of(layout: [(Str, Str, Int, Int)]) -> Board {
   for index, (version, rows, x, y) in layout {
     board.add([scrap_of("{Char(u8('A' + index))}", version, rows)])
     piece = board.pieces[index]
-    board.move_group(piece.group, Point { x: x - piece.x, y: y - piece.y })
+    board.move_group(board.group_of(index), Point { x: x - piece.x, y: y - piece.y })
   }
 
   board
@@ -25,7 +25,7 @@ pub fn board_of(layout: [(Str, Str, Int, Int)]) -> Board {
 // Makes the same scraps, all in one group.
 pub fn locked(layout: [(Str, Str, Int, Int)]) -> Board {
   var board = board_of(layout)
-  for index in 1..layout.size { board.lock(board.pieces[0].group, board.pieces[index].group) }
+  for index in 1..layout.size { board.lock(board.group_of(0), board.group_of(index)) }
   board
 }
 
@@ -38,6 +38,9 @@ pub fn two_groups(first: [(Str, Str, Int, Int)], second: [(Str, Str, Int, Int)])
 pub fn positions(board: Board) -> List<(Int, Int)> {
   board.pieces.map(piece => (Int(piece.x), Int(piece.y)))
 }
+
+// Returns the members of each group, with the largest group first.
+pub fn memberships(board: Board) -> List<List<Size>> { board.groups().map(group => group.members) }
 
 // Reads words such as "1T 2?", which are each a version and a tile.
 pub fn readings_of(words: Str) -> List<Reading> {
@@ -77,9 +80,9 @@ pub fn board_locked_anywhere(sketches: [Sketch]) -> Board {
     rows = cells.chunks(if sketch.is_tall { 2 } else { 3 }).map(row => row.join("")).join(" ")
     board.add([scrap_of("{index}", if sketch.is_patched { "2" } else { "1" }, rows)])
     piece = board.pieces[index]
-    board.move_group(piece.group, Point { x: sketch.x - piece.x, y: sketch.y - piece.y })
+    board.move_group(board.group_of(index), Point { x: sketch.x - piece.x, y: sketch.y - piece.y })
     if sketches[..index].find_where(other => other.group == sketch.group) is some(mate) {
-      board.lock(board.pieces[mate].group, piece.group)
+      board.lock(board.group_of(mate), board.group_of(index))
     }
   }
 

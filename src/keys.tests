@@ -3,7 +3,7 @@ import ./archive
 import ./board { Board }
 import ./fixtures {
   Sketch, Strip, board_from_strips, board_locked_by_agreement, board_locked_by_overlap, board_of,
-  mostly_in_one_group, positions, west,
+  memberships, mostly_in_one_group, positions, west,
 }
 import ./legend { Legend }
 import ./model
@@ -73,9 +73,8 @@ fn expect_to_reopen(app: App) {
 
 // In a corner of the canvas, a slide, a fit or a tidy may be refused halfway.
 fn in_corner(take board: Board) -> Board {
-  for group in Set.of(board.pieces.map(piece => piece.group)) {
-    board.move_group(group, Point { x: 999_999_997, y: 999_999_997 })
-  }
+  shift = Point { x: 999_999_997, y: 999_999_997 }
+  for group in board.groups() { board.move_group(group, shift) }
 
   board
 }
@@ -294,6 +293,6 @@ test "a run stops at a fit that would go past the edge, and keeps its locks" {
   board = board_of([("1", row, 0, 0), ("1", row, 1_000_000_000, 0), ("1", west, 0, 9)])
   var app = App.new(board, Legend.new())
   press_keys(edit app, "a")
-  expect app.board.groups() == [[0, 1], [2]]
+  expect memberships(app.board) == [[0, 1], [2]]
   expect app.message == "Locked 1 fit. That would go past the edge of the canvas."
 }

@@ -1,5 +1,5 @@
 // How well two groups match where one lies on the other.
-import ./board { Board }
+import ./board { Board, Group }
 import ./cell { Reading }
 import ./geometry { Point }
 import ./rarity { Rarity }
@@ -152,20 +152,18 @@ pub fn Tally.add(edit self, ours: [Reading], theirs: [Reading], rarity: Rarity) 
   }
 }
 
-// Compares two sets of pieces as they would lie if ours moved by `shift`.
+// Compares two groups as they would lie if ours moved by `shift`.
 pub fn tally(
   board: Board,
-  ours: [Size],
-  theirs: [Size],
+  ours: Group,
+  theirs: Group,
   rarity: Rarity,
   shift: Point = Point { x: 0, y: 0 },
 ) -> Tally {
   var total = Tally {}
-  our_area = board.bounds(ours) else panic("a group has a member")
-  their_area = board.bounds(theirs) else panic("a group has a member")
-  area = our_area.moved(shift).intersection(their_area) else return total
-  their_cells = board.survey(theirs, area)
-  for point, readings in board.survey(ours, area.moved(shift.negated())) {
+  area = board.area_of(ours).moved(shift).intersection(board.area_of(theirs)) else return total
+  their_cells = board.survey(theirs.members, area)
+  for point, readings in board.survey(ours.members, area.moved(shift.negated())) {
     total.add(readings, their_cells.get(point.plus(shift)) else continue, rarity)
   }
 
@@ -177,16 +175,17 @@ pub data Contact { piece: Size, tally: Tally }
 
 // Returns the best match among the groups that this one overlaps. One that agrees somewhere comes
 // first, since only that can be locked.
-pub fn best_contact(board: Board, group: Int, rarity: Rarity) -> Contact? {
-  ours = board.members(group)
+pub fn best_contact(board: Board, group: Group, rarity: Rarity) -> Contact? {
   var touched = Map<Int, Size>()
   for index, piece in board.pieces {
-    if piece.group != group and board.overlaps(index, ours) { touched[piece.group] = index }
+    if piece.group != group.id and board.overlaps(index, group.members) {
+      touched[piece.group] = index
+    }
   }
 
-  contacts = touched.map((other, piece) => Contact {
+  contacts = touched.map((_, piece) => Contact {
     piece,
-    tally: tally(board, ours, board.members(other), rarity),
+    tally: tally(board, group, board.group_of(piece), rarity),
   })
 
   contacts.max_by(contact => (contact.tally.agreements > 0, contact.tally.score))

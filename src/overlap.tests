@@ -3,7 +3,7 @@ import ./model
 
 fn contact_of(layout: [(Str, Str, Int, Int)]) -> Contact? {
   board = board_of(layout)
-  best_contact(board, board.pieces[0].group, Rarity.new(board))
+  best_contact(board, board.group_of(0), Rarity.new(board))
 }
 
 test "a cell of one group is compared with a cell of another" {
@@ -54,7 +54,6 @@ test "two groups are counted as the plain model counts them" (
   )
 
   [larger, smaller] = board.groups() else return
-  (group, other) = (board.pieces[larger[0]].group, board.pieces[smaller[0]].group)
   seen = model.sightings(board.pieces)
   for y in -2..=2 {
     for x in -2..=2 {
@@ -62,7 +61,7 @@ test "two groups are counted as the plain model counts them" (
         tally(board, larger, smaller, Rarity.new(board), Point { x, y })
 
       expect model.Counts { agreements, conflicts, changes, score }
-        == model.overlap_counts(seen, group, other, x, y)
+        == model.overlap_counts(seen, larger.id, smaller.id, x, y)
     }
   }
 }

@@ -79,16 +79,11 @@ pub data Dispute { group_number: Size, point: Point, place: Point, readings: Lis
 // aren't known to show the same spot, so they have none.
 pub fn disputes(board: Board) -> List<Dispute> {
   var found = List<Dispute>()
-  for index, members in board.groups() {
-    area = board.bounds(members) else panic("a group has a member")
-    for point, readings in board.survey(members, area) {
+  for (group_number, group) in board.numbered_groups() {
+    area = board.area_of(group)
+    for point, readings in board.survey(group.members, area) {
       if cell.has_disagreement(readings) {
-        found.push(Dispute {
-          group_number: index + 1,
-          point,
-          place: area.place_of(point),
-          readings,
-        })
+        found.push(Dispute { group_number, point, place: area.place_of(point), readings })
       }
     }
   }

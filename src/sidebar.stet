@@ -2,7 +2,7 @@
 import extra/term_ui as ui
 import extra/tui { Run, Style }
 import ./app { App, Review, Suggestions }
-import ./board { Board }
+import ./board { Board, Group }
 import ./canvas
 import ./cell { Reading }
 import ./fit { Fit }
@@ -33,7 +33,7 @@ pub fn show(app: App) {
 
 fn scrap_list(app: App) {
   pieces = app.board.pieces
-  groups = app.board.groups()
+  groups = app.board.numbered_groups()
   title = "{pieces.size.with_noun("scrap", "scraps")} in {groups.size.with_noun("group", "groups")}"
   ui.panel(title, height: :fill, () => {
     _ = ui.list("scraps", pieces.size, app.selected, index => ui.row(gap: 1, () => {
@@ -45,9 +45,11 @@ fn scrap_list(app: App) {
 }
 
 // Returns the number of a piece's group, or a dot if it's loose.
-fn group_label(groups: [List<Size>], piece: Size) -> Text {
-  index = groups.find_where(members => members.has(piece)) else panic("each piece is in a group")
-  if groups[index].size > 1 { "#{index + 1}" } else { "·" }
+fn group_label(groups: [(Size, Group)], piece: Size) -> Text {
+  (number, group) = groups.first_where(((_, each)) => each.members.has(piece))
+    else panic("each piece is in a group")
+
+  if group.is_loose() { "·" } else { "#{number}" }
 }
 
 fn selection(app: App) {

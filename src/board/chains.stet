@@ -107,8 +107,8 @@ spec fn is_on_one_side(cluster: [Size], side: [Size]) -> Bool {
 // Returns two locked pieces that no chain of agreeing cells joins, if there are any: a group's
 // earliest, and the earliest that's cut off from it.
 pub fn Board.unjoined_pair(self) -> (Size, Size)? {
-  for members in @groups() {
-    firsts = @clusters(members, :agreement).filter_map(cluster => cluster.min()).sorted()
+  for group in @groups() {
+    firsts = @clusters(group.members, :agreement).filter_map(cluster => cluster.min()).sorted()
     if firsts is [first, second, ..] { return (first, second) }
   }
 
@@ -134,7 +134,7 @@ fn breaks_chain(before: Board, after: Board, index: Size) -> Bool {
     }
   }
 
-  members = before.members(before.pieces[index].group)
+  members = before.group_of(index).members
   unlinked = members.filter(mate => {
     agree_somewhere(before.pieces[index], before.pieces[mate])
       and not agree_somewhere(after.pieces[index], after.pieces[mate])

@@ -1,16 +1,38 @@
 // Which pieces are locked together.
 part of board
 
-// Returns the members of each group, with the largest group first. People know a group by its
-// place in this list, counted from 1.
-pub fn Board.groups(self) -> List<List<Size>> {
+// Pieces that are locked together, or a loose one by itself. It describes the board that it came
+// from, so ask for it again after a lock, an unlock or a removal.
+pub type Group {
+  // What each member has in its `group` field. People never see it.
+  pub readonly id: Int,
+  // The earliest added comes first.
+  pub readonly members: List<Size>,
+}
+  claim not @members.is_empty()
+
+pub fn Group.earliest(self) -> Size { @members[0] }
+
+pub fn Group.is_loose(self) -> Bool { @members.size == 1 }
+
+// Returns the member with the highest score, or the earliest of those that have it.
+pub fn Group.best_member(self, score: fn(Size) -> Int) -> Size {
+  @members.max_by(score) else panic("a group has a member")
+}
+
+pub fn Board.area_of(self, group: Group) -> Rect {
+  @bounds(group.members) else panic("a group has a member")
+}
+
+// Returns every group, with the largest first.
+pub fn Board.groups(self) -> List<Group> {
   // Every piece is listed once.
   claim every index: Size {
-    result.sum(members => members.count_of(index)) == if index < @pieces.size { 1 } else { 0 }
+    result.sum(group => group.members.count_of(index)) == if index < @pieces.size { 1 } else { 0 }
   }
 
-  // Each list is one whole group.
-  claim every members in result { is_whole_group(@pieces, members) }
+  // Each group is whole.
+  claim every group in result { is_whole_group(@pieces, group) }
 
   var groups = Map<Int, List<Size>>()
   for index, piece in @pieces {
@@ -18,9 +40,9 @@ pub fn Board.groups(self) -> List<List<Size>> {
       groups.values().sum(members => members.count_of(member)) == if member < index { 1 } else { 0 }
     }
 
-    invariant every group, members in groups {
+    invariant every id, members in groups {
       members.size > 0
-        and every member in members { member < index and @pieces[member].group == group }
+        and every member in members { member < index and @pieces[member].group == id }
     }
 
     invariant every member in 0..index {
@@ -30,25 +52,36 @@ pub fn Board.groups(self) -> List<List<Size>> {
     groups.get_or_insert(piece.group, []).push(index)
   }
 
-  groups.values().sorted_by(members => -members.size)
+  var found = groups.map((id, members) => Group { id, members })
+  found.sort_by(group => -group.members.size)
+  found
 }
 
-spec fn is_whole_group(pieces: [Piece], members: [Size]) -> Bool {
-  leader = members.first() else return false
-  first = pieces.get(leader) else return false
-  every index, piece in pieces { members.has(index) == (piece.group == first.group) }
+// Returns every group with the number that people know it by, on the screen and in the files.
+pub fn Board.numbered_groups(self) -> List<(Size, Group)> {
+  var numbered = List<(Size, Group)>()
+  for group in take @groups() { numbered.push((numbered.size + 1, group)) }
+  numbered
 }
 
-pub fn Board.members(self, group: Int) -> List<Size> {
-  claim every index: Size {
-    result.count_of(index)
-      == if index < @pieces.size and @pieces[index].group == group { 1 } else { 0 }
+pub fn Board.group_of(self, index: Size) -> Group {
+  claim result.id == @pieces[index].group
+  claim every member: Size {
+    result.members.count_of(member)
+      == if member < @pieces.size and @pieces[member].group == result.id { 1 } else { 0 }
   }
 
-  @everything().filter(index => @pieces[index].group == group)
+  id = @pieces[index].group
+  Group { id, members: @everything().filter(member => @pieces[member].group == id) }
 }
 
-fn Board.unused_group(self) -> Int {
+// Its members are pieces of this board, and exactly those that have its id.
+pub spec fn is_whole_group(pieces: [Piece], group: Group) -> Bool {
+  every member in group.members { member < pieces.size }
+    and every index, piece in pieces { group.members.has(index) == (piece.group == group.id) }
+}
+
+fn Board.unused_group_id(self) -> Int {
   claim @pieces.all(piece => piece.group < result)
 
   (@pieces.map(piece => piece.group).max() else 0) + 1
@@ -62,13 +95,13 @@ spec fn is_loose(pieces: [Piece], index: Int) -> Bool {
 pub data RuledOut { ruling: Ruling }
 
 // Makes two groups one, where they lie, unless that's ruled out.
-pub fn Board.lock(edit self, group: Int, other: Int) {
+pub fn Board.lock(edit self, group: Group, other: Group) {
   claim is_regrouping(old @pieces, @pieces)
-  claim fails == is_ruled_out(old self, other, group, Point { x: 0, y: 0 })
+  claim fails == is_ruled_out(old self, other.id, group.id, Point { x: 0, y: 0 })
   claim if fails { identical(self, old self) }
   claim if succeeds {
     every i, before in old @pieces {
-      @pieces[i].group == if before.group == other { group } else { before.group }
+      @pieces[i].group == if before.group == other.id { group.id } else { before.group }
     }
   }
 
@@ -77,7 +110,7 @@ pub fn Board.lock(edit self, group: Int, other: Int) {
   }
 
   for edit piece in @pieces {
-    if piece.group == other { piece.group = group }
+    if piece.group == other.id { piece.group = group.id }
   }
 }
 
@@ -98,7 +131,7 @@ pub fn Board.unlock(edit self, index: Size) {
     every j, b in old @pieces { a.group == b.group or @pieces[i].group != @pieces[j].group }
   }
 
-  rest = @members(@pieces[index].group).filter(member => member != index)
+  rest = @group_of(index).members.filter(member => member != index)
   clusters = @clusters(rest, :agreement)
   for at, cluster in clusters {
     invariant is_splitting(old @pieces, @pieces, index)
@@ -106,17 +139,17 @@ pub fn Board.unlock(edit self, index: Size) {
       every member in done { @pieces[member].group != @pieces[index].group }
     }
 
-    group = @unused_group()
+    id = @unused_group_id()
     spec earlier = @pieces
     for count, member in cluster {
       // Only the members so far have the new group.
       invariant @pieces.size == earlier.size and every i, piece in earlier {
-        @pieces[i].group == if cluster[..count].has(i) { group } else { piece.group }
+        @pieces[i].group == if cluster[..count].has(i) { id } else { piece.group }
       }
 
       invariant is_regrouping(earlier, @pieces)  // Nothing moves meanwhile.
 
-      @pieces[member].group = group
+      @pieces[member].group = id
     }
   }
 }

@@ -4,28 +4,28 @@ part of board
 pub data OffCanvas {}
 
 // Moves a whole group, or nothing if some of it would leave the canvas.
-pub fn Board.move_group(edit self, group: Int, shift: Point) {
+pub fn Board.move_group(edit self, group: Group, shift: Point) {
   claim @pieces.size == old @pieces.size
   claim if fails { identical(self, old self) }
   claim succeeds
-    == (old @pieces).all(piece => piece.group != group or stays_on_canvas(piece, shift))
+    == (old @pieces).all(piece => piece.group != group.id or stays_on_canvas(piece, shift))
   claim if succeeds {
     every i, before in old @pieces {
-      if before.group == group {
+      if before.group == group.id {
         @pieces[i].x == before.x + shift.x and @pieces[i].y == before.y + shift.y
       }
     }
   }
 
   claim is_rigid_motion(old @pieces, @pieces)
-  claim every i, before in old @pieces { before.group == group or @pieces[i] == before }
+  claim every i, before in old @pieces { before.group == group.id or @pieces[i] == before }
 
-  if @pieces.any(piece => piece.group == group and not stays_on_canvas(piece, shift)) {
+  if @pieces.any(piece => piece.group == group.id and not stays_on_canvas(piece, shift)) {
     fail OffCanvas {}
   }
 
   for edit piece in @pieces {
-    if piece.group == group {
+    if piece.group == group.id {
       piece.x += shift.x
       piece.y += shift.y
     }
@@ -37,13 +37,16 @@ fn stays_on_canvas(piece: Piece, shift: Point) -> Bool {
 }
 
 // Moves these groups to free space below the rest.
-pub fn Board.set_aside(edit self, groups: [Int]) {
+pub fn Board.set_aside(edit self, groups: [Group]) {
   claim @rulings == old @rulings
   claim is_rigid_motion(old @pieces, @pieces)
-  claim every i, before in old @pieces { groups.has(before.group) or @pieces[i] == before }
+  claim every i, before in old @pieces {
+    groups.any(group => group.id == before.group) or @pieces[i] == before
+  }
 
-  staying = @everything().filter(index => not groups.has(@pieces[index].group))
-  areas = groups.map(group => @bounds(@members(group)) else panic("a group has a member"))
+  leaving = Set.of(groups.map(group => group.id))
+  staying = @everything().filter(index => not leaving.has(@pieces[index].group))
+  areas = groups.map(group => @area_of(group))
   for index, corner in geometry.shelve(areas, @bounds(staying)) {
     @move_group(groups[index], corner.minus(areas[index].corner()))
   }

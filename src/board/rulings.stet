@@ -13,7 +13,7 @@ spec fn is_kept(pieces: [Piece], ruling: Ruling) -> Bool {
 }
 
 // Moving a group by this shift would put one of its scraps and one of the other group's at an
-// offset that's ruled out, whichever of the two the ruling names first.
+// offset that's ruled out, whichever of the two the ruling names first. The groups are given by id.
 pub spec fn is_ruled_out(board: Board, group: Int, other: Int, shift: Point) -> Bool {
   any ruling in board.rulings {
     goes_against(board.pieces, ruling, group, other, shift.x, shift.y)
@@ -62,18 +62,20 @@ pub fn Board.take_back(edit self, ruling_index: Size) {
 }
 
 // Returns the shifts of one group that are ruled out as fits with another.
-pub fn Board.ruled_out_shifts(self, group: Int, other: Int) -> List<Point> {
-  claim every shift: Point { result.has(shift) == is_ruled_out(self, group, other, shift) }
+pub fn Board.ruled_out_shifts(self, group: Group, other: Group) -> List<Point> {
+  claim every shift: Point {
+    result.has(shift) == is_ruled_out(self, group.id, other.id, shift)
+  }
 
   @rulings.filter_map(ruling => @shift_against(ruling, group, other))
 }
 
 // Returns the shift of a group that would go against a ruling, if that's between it and the other.
-fn Board.shift_against(self, ruling: Ruling, group: Int, other: Int) -> Point? {
-  groups = (@pieces[ruling.first].group, @pieces[ruling.second].group)
+fn Board.shift_against(self, ruling: Ruling, group: Group, other: Group) -> Point? {
+  ids = (@pieces[ruling.first].group, @pieces[ruling.second].group)
   shift = ruling.offset.minus(@offset(ruling.first, ruling.second))
-  if groups == (group, other) { return shift }
-  if groups == (other, group) { shift.negated() } else { none }
+  if ids == (group.id, other.id) { return shift }
+  if ids == (other.id, group.id) { shift.negated() } else { none }
 }
 
 // Returns a ruling in words, as in "Pier on Harbor at -3, 0".

@@ -1,5 +1,5 @@
 // Selecting, sliding, locking, removing and tidying.
-import ../fixtures { positions }
+import ../fixtures { memberships, positions }
 import ./driver { app_of, right, shift_down, shift_tab, type_keys }
 
 test "arrows and letters slide the selected scrap" {
@@ -38,7 +38,7 @@ test "a lock needs a known cell that agrees" {
 test "a lock leaves out a stray scrap that lies under the group" {
   var app = app_of([("1", ".ab", 0, 0), ("1", ".", 0, 0), ("1", "abc", 1, 0)])
   _ = type_keys(edit app, "\r")
-  expect app.board.groups() == [[0, 2], [1]]
+  expect memberships(app.board) == [[0, 2], [1]]
 }
 
 test "every scrap can be removed" {

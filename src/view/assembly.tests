@@ -91,7 +91,7 @@ test "a assembles the sample as 13 locks by hand do" {
   var app = sample_app(), by_hand = sample_app()
   _ = type_keys(edit by_hand, "f\r".repeat(13))
   expect assemble(edit app) == "Locked 13 fits." and app.board == by_hand.board
-  expect app.board.groups()[1].map(index => app.board.pieces[index].scrap.name)
+  expect app.board.groups()[1].members.map(index => app.board.pieces[index].scrap.name)
     == ["Unmarked dungeon"]
 }
 
@@ -101,8 +101,8 @@ test "taking the best fit each time assembles the sample, whichever scrap it sta
 
   // The dungeon isn't on the island.
   expect type_keys(edit app, "f").contains("Nothing fits it yet.")
-  expect app.board.groups().map(members => members.size) == [14, 1]
-  island = app.board.bounds(app.board.groups()[0]) else panic("it has scraps")
+  expect app.board.groups().map(group => group.members.size) == [14, 1]
+  island = app.board.area_of(app.board.groups()[0])
   expect (island.width(), island.height()) == (40, 20)
   expect type_keys(edit app, "d").contains("Disagreement 1 of 4")
 }

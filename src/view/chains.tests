@@ -1,7 +1,7 @@
 // What's said when agreeing cells don't hold a group together, or wouldn't.
 import ../app { App }
 import ../archive
-import ../fixtures { locked, scrap_of, two_groups }
+import ../fixtures { locked, memberships, scrap_of, two_groups }
 import ../legend { Legend }
 import ./driver { type_keys }
 
@@ -20,7 +20,7 @@ test "a cell that holds its group together can't be corrected" {
 
   expect type_keys(edit app, "hhc*").contains("Corrected A at 1,1 from ~ to *.")
   _ = type_keys(edit app, "\x1b\t\tX")
-  expect app.message == "Removed C." and app.board.groups() == [[0, 1]]
+  expect app.message == "Removed C." and memberships(app.board) == [[0, 1]]
 }
 
 test "X reports a split, as u does" {

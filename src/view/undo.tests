@@ -1,6 +1,6 @@
 // Undo and redo.
 import ../app { App }
-import ../fixtures { positions }
+import ../fixtures { memberships, positions }
 import ../geometry { Point }
 import ./driver { app_of, app_of_rows, disputed, three_strips, type_keys }
 
@@ -8,7 +8,7 @@ const all_keys = "hjklHJKL\t\t\r\r\r fffnrguXtidvozZ\x1b\x1b".char_list()
 
 fn offsets(app: App) -> List<Point> {
   pieces = app.board.pieces
-  app.board.groups().flat_map(members => members.map(index => {
+  memberships(app.board).flat_map(members => members.map(index => {
     pieces[index].area().corner().minus(pieces[members[0]].area().corner())
   }))
 }
@@ -43,7 +43,9 @@ test "whatever is typed, groups keep their shapes, and it can all be undone" (ch
     before = copy app
     key = all_keys[choice % all_keys.size]
     _ = type_keys(edit app, "{key}")
-    if app.board.groups() == before.board.groups() { expect offsets(app) == offsets(before) }
+    if memberships(app.board) == memberships(before.board) {
+      expect offsets(app) == offsets(before)
+    }
   }
 
   _ = type_keys(edit app, "z".repeat(typed.size))
