@@ -8,7 +8,7 @@ import ./geometry { Point }
 import ./history { History, Snapshot }
 import ./legend { Legend }
 import ./overlap { Contact }
-import ./provenance { Dispute }
+import ./provenance { Disagreement }
 import ./rarity { Rarity }
 import ./scrap { Tile, unknown_mark }
 import ./transcript
@@ -35,9 +35,9 @@ pub data Suggestions { fits: List<Fit>, chosen: Size, preview: Board }
 // `beats` measures the pause since its last search.
 pub data Assembly { locks: Size = 0, outcome: Text? = none, beats: Size = 0 }
 
-pub data Review { disputes: Frozen<List<Dispute>>, chosen: Size }
+pub data Review { disagreements: Frozen<List<Disagreement>>, chosen: Size }
 
-pub fn Review.dispute(self) -> Dispute { @disputes.value[@chosen] }
+pub fn Review.disagreement(self) -> Disagreement { @disagreements.value[@chosen] }
 
 pub type App {
   pub readonly board: Board,
@@ -111,7 +111,7 @@ pub fn App.focus(self) -> Point? {
   match @mode {
     :arranging | :listing_rulings(_) | :assembling(_) => @piece().area().center()
     :inspecting(cursor) | :correcting(cursor) => cursor
-    :reviewing(review) => review.dispute().point
+    :reviewing(review) => review.disagreement().point
     :suggesting(suggestions) => {
       // The seam is what has to be judged, and it may be far from the selected scrap.
       board = suggestions.preview
@@ -162,7 +162,7 @@ pub fn App.lock(edit self) {
 fn App.lock_to(edit self, contact: Contact) {
   @board.lock(@board.group_of(contact.piece), @group())
   @say("Locked to {@board.pieces[contact.piece].scrap.name}.")
-  disagreements = contact.tally.conflicts + contact.tally.changes
+  disagreements = contact.tally.conflicts + contact.tally.differences
   if disagreements > 0 {
     @message.add(" They disagree on {disagreements.with_noun("cell", "cells")}.")
   }
@@ -351,14 +351,14 @@ fn App.describe_cell(self, point: Point) -> Text {
 }
 
 pub fn App.review(edit self) {
-  disputes = provenance.disputes(@board)
-  if disputes.is_empty() { return @say("No locked scraps disagree.") }
-  @show_dispute(Review { disputes: Frozen.of(disputes), chosen: 0 })
+  disagreements = provenance.disagreements(@board)
+  if disagreements.is_empty() { return @say("No locked scraps disagree.") }
+  @show_disagreement(Review { disagreements: Frozen.of(disagreements), chosen: 0 })
 }
 
 // The selected scrap is the one that `c` corrects, so it changes only if it has no say here.
-pub fn App.show_dispute(edit self, take review: Review) {
-  witnesses = review.dispute().readings.filter(reading => reading.tile is not none)
+pub fn App.show_disagreement(edit self, take review: Review) {
+  witnesses = review.disagreement().readings.filter(reading => reading.tile is not none)
   if not witnesses.any(reading => reading.piece == @selected) { @selected = witnesses[0].piece }
   @mode = :reviewing(review)
 }

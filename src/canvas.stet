@@ -17,7 +17,7 @@ const unknown_color: Color = :numbered(243)
 const cursor_style = Style { reverse: true, bold: true }
 pub const agreement_style = Style { color: :numbered(231), background: agreement_background }
 pub const conflict_style = Style { color: :numbered(231), background: :numbered(160), bold: true }
-pub const change_style = Style { color: :numbered(231), background: :numbered(91), bold: true }
+pub const difference_style = Style { color: :numbered(231), background: :numbered(91), bold: true }
 
 pub fn draw(edit frame: Frame, app: App) {
   board = app.shown_board()
@@ -64,7 +64,7 @@ fn appearance(app: App, board: Board, readings: [Reading]) -> (Text, Style) {
       and not cell.has_disagreement(readings))
 
   claim (result.1.background == conflict_style.background) == cell.has_conflict(readings)
-  claim (result.1.background == change_style.background)
+  claim (result.1.background == difference_style.background)
     == (cell.has_disagreement(readings) and not cell.has_conflict(readings))
 
   // Only scraps of other versions cover this cell. A background keeps their outline in view, where
@@ -75,9 +75,9 @@ fn appearance(app: App, board: Board, readings: [Reading]) -> (Text, Style) {
 
   outcome = cell.combined(readings)
   (mark, style) = if cell.has_conflict(readings) {
-    (scrap.tie_mark, conflict_style)
+    (scrap.conflict_mark, conflict_style)
   } else if cell.has_disagreement(readings) {
-    (scrap.change_mark, change_style)
+    (scrap.difference_mark, difference_style)
   } else {
     (' ', calm_style(app, board, readings, outcome))
   }

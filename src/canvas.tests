@@ -48,7 +48,7 @@ test "the backgrounds can be told apart" {
     selected_background,
     agreement_background,
     conflict_style.background,
-    change_style.background,
+    difference_style.background,
   ]
 
   expect backgrounds.all(color => backgrounds.count(other => other == color) == 1)
@@ -89,7 +89,7 @@ test "each cell has the plain model's tile, mark and color" (
         tile = model.shown(here)
         (mark, background) = match model.discord(here) {
           :conflict => ('!', conflict_style.background)
-          :change => ('≠', change_style.background)
+          :difference => ('≠', difference_style.background)
           :calm => (' ', calm_background(selected, covering, here))
         }
 

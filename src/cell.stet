@@ -7,8 +7,8 @@ pub data Reading { piece: Size, version: Text, tile: Tile? }
 // What the scraps of one version say.
 pub type Verdict = unseen | agreed(Tile) | majority(Tile) | tied
 
-// What a map shows. `changed` means that versions show different tiles.
-pub type Outcome = unknown | tile(Tile) | tied | changed
+// What a map shows. `differing` means that versions show different tiles.
+pub type Outcome = unknown | tile(Tile) | tied | differing
 
 pub fn Verdict.tile(self) -> Tile? {
   match self {
@@ -21,8 +21,8 @@ pub fn Outcome.char(self) -> Char {
   match self {
     :unknown => scrap.unknown_mark
     :tile(tile) => tile
-    :tied => scrap.tie_mark
-    :changed => scrap.change_mark
+    :tied => scrap.conflict_mark
+    :differing => scrap.difference_mark
   }
 }
 
@@ -89,7 +89,7 @@ pub fn verdict(readings: [Reading], version: Str) -> Verdict {
 pub fn in_version(readings: [Reading], version: Str) -> Outcome {
   claim every tile: Tile { (result == :tile(tile)) == wins(readings, version, tile) }
   claim (result is :unknown) == readings.all(each => each.version != version or each.tile is none)
-  claim result is not :changed
+  claim result is not :differing
 
   // A version's map never shows a tile that none of its scraps saw.
   claim if result is :tile(tile) {
@@ -143,7 +143,7 @@ pub fn combined(readings: [Reading]) -> Outcome {
 
     own = in_version(readings, version)
     if own is :tied { return :tied }
-    shown = if shown is :unknown or shown == own { own } else { :changed }
+    shown = if shown is :unknown or shown == own { own } else { :differing }
   }
 
   shown

@@ -19,9 +19,9 @@ test "unknown cells neither agree nor conflict" {
 test "versions never outvote each other" {
   readings = readings_of("1T 1T 1T 2#")
   expect in_version(readings, "1") == :tile('T') and in_version(readings, "2") == :tile('#')
-  expect combined(readings) == :changed
+  expect combined(readings) == :differing
   expect has_disagreement(readings) and not has_conflict(readings)
-  expect combined(readings_of("1T 2# 3T")) == :changed
+  expect combined(readings_of("1T 2# 3T")) == :differing
 }
 
 test "one version doesn't break another's tie, or fill its gap" {

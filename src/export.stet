@@ -5,7 +5,7 @@ import ./archive { Archive }
 import ./board { Board, Group }
 import ./cell { Outcome, Reading }
 import ./geometry { Point, Rect }
-import ./provenance { Dispute, Source, Testimony }
+import ./provenance { Disagreement, Source, Testimony }
 import ./scrap { Tile }
 
 // How many lines it takes to tell an earlier export from someone's own file of that name.
@@ -35,11 +35,11 @@ pub fn map_text(archive: Archive) -> Text {
   var text: Text = introduction
   for tile, _ in archive.legend.entries { text.add("  {archive.legend.describe(tile)}\n") }
 
-  disputes = provenance.disputes(board)
+  disagreements = provenance.disagreements(board)
   for (number, group) in board.numbered_groups() {
     text.add("\n\nREGION {number}\n")
     text.add(region_text(board, group))
-    text.add(disputes_text(board, disputes.filter(dispute => dispute.group_number == number)))
+    text.add(disagreements_text(board, disagreements.filter(each => each.group_number == number)))
   }
 
   text
@@ -103,14 +103,14 @@ fn grid_text(
   text
 }
 
-fn disputes_text(board: Board, disputes: [Dispute]) -> Text {
-  if disputes.is_empty() { return "" }
+fn disagreements_text(board: Board, disagreements: [Disagreement]) -> Text {
+  if disagreements.is_empty() { return "" }
 
   var text = "\nDisagreements\n"
-  for dispute in disputes {
-    kind = if cell.has_conflict(dispute.readings) { "conflict" } else { "the versions differ" }
-    text.add("  {dispute.place.x},{dispute.place.y}: {kind}\n")
-    for testimony in provenance.testimonies(board, dispute.point, dispute.readings) {
+  for Disagreement { point, place, readings, .. } in disagreements {
+    kind = if cell.has_conflict(readings) { "conflict" } else { "the versions differ" }
+    text.add("  {place.x},{place.y}: {kind}\n")
+    for testimony in provenance.testimonies(board, point, readings) {
       sources = testimony.sources.map(source => {
         "{source.tile else scrap.unknown_mark} in {source.scrap} at {source.column},{source.row}"
       })

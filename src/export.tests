@@ -154,7 +154,7 @@ test "each region's maps and disagreements are the plain model's" (sketches: Lis
           seen.filter(each => each.x == corner.x + x and each.y == corner.y + y)
         ) {
           :conflict => record.push("  {x + 1},{y + 1}: conflict")
-          :change => record.push("  {x + 1},{y + 1}: the versions differ")
+          :difference => record.push("  {x + 1},{y + 1}: the versions differ")
           :calm => {}
         }
       }

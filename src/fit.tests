@@ -31,9 +31,9 @@ test "a scrap by itself has no fits" {
   expect fits_for_first(board_of([("1", "ab", 0, 0)])).is_empty()
 }
 
-test "a scrap fits one of another version, despite a change" {
+test "a scrap fits one of another version, despite a difference" {
   fits = fits_for_first(board_of([("1", "abcX ....", 0, 0), ("2", "abcY ....", 0, 9)]))
-  expect fits[0].shift == Point { x: 0, y: 9 } and fits[0].contact.tally.changes == 1
+  expect fits[0].shift == Point { x: 0, y: 9 } and fits[0].contact.tally.differences == 1
 }
 
 test "the smaller group moves, and a bystander makes room" {
@@ -79,12 +79,12 @@ test "the fits are the best that sliding by hand could find" (first: Sketch, res
 fn expect_the_models_fits(board: Board, group: Group) {
   firsts = model.grouping(board.pieces)
   listed = suggest(board, group, Rarity.new(board)).map(fit => {
-    Tally { agreements, conflicts, changes, score, .. } = fit.contact.tally
+    Tally { agreements, conflicts, differences, score, .. } = fit.contact.tally
     model.Offer {
       other: firsts[fit.contact.piece],
       x: fit.shift.x,
       y: fit.shift.y,
-      counts: model.Counts { agreements, conflicts, changes, score },
+      counts: model.Counts { agreements, conflicts, differences, score },
       grade: fit.grade.label,
     }
   })
@@ -116,7 +116,7 @@ test "a fit is sure from 40 agreeing cells, and likely from 10" {
   expect fits_for_first(rows_of([west, west[..9]]))[0].grade is :ungraded
 }
 
-test "a grade takes 30 agreeing cells for each conflict or change" {
+test "a grade takes 30 agreeing cells for each conflict or difference" {
   version = each("1", "2")
   (ours, theirs, expected) = each(
     (west + "1", west + "2", Grade.sure),
@@ -137,7 +137,7 @@ test "a grade takes more than twice the score of a clean rival, however small" {
   expect fits_for_first(board).first_where(fit => fit.contact.piece == 1)?.grade == expected
 }
 
-test "a fit that's nearly all changes keeps its exact score" {
+test "a fit that's nearly all differences keeps its exact score" {
   // The rare tile agrees, and the 19 cells beside it differ.
   filler = List.filled(40, "~".repeat(100)).join(" ")
   board = board_of([

@@ -15,12 +15,12 @@ const agreements_if_sure = 40
 // Returns how many agreeing cells an overlap has to spare. It's clean if that's 0 or more. An
 // overlap's margin is the sum of its cells' margins, so a search can add it up as it does a score.
 pub fn margin(tally: Tally) -> Int {
-  tally.agreements - agreements_per_disagreement * (tally.conflicts + tally.changes)
+  tally.agreements - agreements_per_disagreement * (tally.conflicts + tally.differences)
 }
 
 // `rival_score` is that of the best other clean fit between the same two groups, if there is one.
 pub fn Grade.of(tally: Tally, rival_score: Int?) -> Grade {
-  spec is_likely = tally.agreements >= 30 * (tally.conflicts + tally.changes)
+  spec is_likely = tally.agreements >= 30 * (tally.conflicts + tally.differences)
     and tally.agreements >= 10
     and if rival_score is some(rival) { tally.score > 2 * rival }
 
@@ -34,7 +34,7 @@ pub fn Grade.of(tally: Tally, rival_score: Int?) -> Grade {
 
 // A fit that has a grade is clean, and has enough agreeing cells for that grade.
 pub spec fn is_earned(grade: Grade, tally: Tally) -> Bool {
-  is_clean = tally.agreements >= 30 * (tally.conflicts + tally.changes)
+  is_clean = tally.agreements >= 30 * (tally.conflicts + tally.differences)
   match grade {
     :sure => is_clean and tally.agreements >= 40
     :likely => is_clean and tally.agreements >= 10

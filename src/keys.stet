@@ -109,7 +109,7 @@ fn press_in_mode(edit app: App, key: Key, mods: Mods) {
     :suggesting(suggestions) => choose_fit(edit app, suggestions, key, mods)
     :inspecting(cursor) => inspect(edit app, cursor, key, mods)
     :correcting(cursor) => answer(edit app, cursor, key)
-    :reviewing(review) => choose_dispute(edit app, review, key, mods)
+    :reviewing(review) => choose_disagreement(edit app, review, key, mods)
     :listing_rulings(chosen) => choose_ruling(edit app, chosen, key, mods)
     :assembling(_) => panic("a run's keys don't get this far")
   }
@@ -161,10 +161,10 @@ fn answer(edit app: App, cursor: Point, key: Key) {
   }
 }
 
-fn choose_dispute(edit app: App, review: Review, key: Key, mods: Mods) {
+fn choose_disagreement(edit app: App, review: Review, key: Key, mods: Mods) {
   if list_step(key, mods) is some(step) {
-    chosen = (review.chosen + step).floor_mod(review.disputes.value.size)
-    app.show_dispute(Review { ..review, chosen })
+    chosen = (review.chosen + step).floor_mod(review.disagreements.value.size)
+    app.show_disagreement(Review { ..review, chosen })
   }
 
   if key is :enter | :char('i') { app.inspect() }

@@ -7,6 +7,7 @@ import ./fixtures {
 }
 import ./legend { Legend }
 import ./model
+import ./provenance { Disagreement }
 
 // Single keys, and the runs of keys that it takes to change a board from another mode.
 table Step        | keys: Str {
@@ -163,10 +164,10 @@ test "each disagreement selects a scrap that has a say in it, and keeps one that
     before = app.selected
     press_keys(edit app, key)
     :reviewing(review) = app.mode else return
-    dispute = review.dispute()
-    group = pieces[dispute.readings[0].piece].group
+    Disagreement { point, readings, .. } = review.disagreement()
+    group = pieces[readings[0].piece].group
     witnesses = model.sightings(pieces)
-      .filter(seen => (seen.group, seen.x, seen.y) == (group, dispute.point.x, dispute.point.y))
+      .filter(seen => (seen.group, seen.x, seen.y) == (group, point.x, point.y))
       .map(seen => seen.piece)
 
     expect app.selected == if witnesses.has(before) { before } else { witnesses[0] }

@@ -32,21 +32,21 @@ const screen_options = ui.Options { uses_mouse: false, uses_alt: false }
 // `saved` is the board that the folder holds, or none if that isn't known.
 data Session { app: App, saved: Board? }
 
-fn Session.has_changes(self) -> Bool { @saved != @app.board }
+fn Session.has_unsaved_work(self) -> Bool { @saved != @app.board }
 
 fn Session.save(edit self, path: Path) {
   // The board counts as saved only once it has been, and a change is never skipped.
   claim identical(@app.board, old @app.board)
-  claim if old @has_changes() { folder.save called }
+  claim if old @has_unsaved_work() { folder.save called }
   claim before folder.save(_, contents) {
     identical(contents.board, old @app.board) and identical(contents.legend, old @app.legend)
   }
 
-  claim if succeeds and old @has_changes() { folder.save returned _ }
-  claim if fails { @has_changes() }
+  claim if succeeds and old @has_unsaved_work() { folder.save returned _ }
+  claim if fails { @has_unsaved_work() }
   claim if succeeds { @saved == @app.board }
 
-  if @has_changes() {
+  if @has_unsaved_work() {
     // A save that fails may still have replaced the file, so undoing the change isn't enough.
     @saved = none
     folder.save(path, @app.archive())
@@ -77,7 +77,7 @@ fn Session.show(edit self, path: Path) {
   if view.show(edit @app) is some(request) {
     @try_to_save(path)
     match request {
-      :quit => if not @has_changes() { ui.quit() }
+      :quit => if not @has_unsaved_work() { ui.quit() }
       :export => @export(path)
       :search => @app.suggest()
       :assemble(run) => @app.assemble(run)
@@ -85,7 +85,7 @@ fn Session.show(edit self, path: Path) {
     }
   }
 
-  if @has_changes() and ui.every("save", save_interval) { @try_to_save(path) }
+  if @has_unsaved_work() and ui.every("save", save_interval) { @try_to_save(path) }
 }
 
 // Takes over the terminal, runs the view until it ends, and then puts the terminal back.

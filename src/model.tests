@@ -42,13 +42,13 @@ pub fn shown(here: [Sighting]) -> Char {
   }
 }
 
-pub type Discord = calm | conflict | change
+pub type Discord = calm | conflict | difference
 
 pub fn discord(here: [Sighting]) -> Discord {
   tiles = Set.of(here.map(seen => seen.tile))
   versions = Set.of(here.map(seen => seen.version))
   pairs = Set.of(here.map(seen => (seen.version, seen.tile)))
-  if pairs.size > versions.size { :conflict } else if tiles.size > 1 { :change } else { :calm }
+  if pairs.size > versions.size { :conflict } else if tiles.size > 1 { :difference } else { :calm }
 }
 
 pub fn covers(piece: Piece, x: Int, y: Int) -> Bool {
@@ -62,7 +62,7 @@ pub fn weight(all: [Sighting], tile: Char) -> Int {
   root - 9
 }
 
-pub data Counts { agreements: Int = 0, conflicts: Int = 0, changes: Int = 0, score: Int = 0 }
+pub data Counts { agreements: Int = 0, conflicts: Int = 0, differences: Int = 0, score: Int = 0 }
 
 // Compares two groups as they would lie if ours moved right by x and down by y.
 pub fn overlap_counts(all: [Sighting], ours: Int, theirs: Int, x: Int, y: Int) -> Counts {
@@ -89,7 +89,7 @@ pub fn overlap_counts(all: [Sighting], ours: Int, theirs: Int, x: Int, y: Int) -
       counts.agreements += 1
       counts.score += best
     } else {
-      counts.changes += 1
+      counts.differences += 1
       counts.score -= 20
     }
   }
@@ -101,7 +101,7 @@ pub fn overlap_counts(all: [Sighting], ours: Int, theirs: Int, x: Int, y: Int) -
 pub data Offer { other: Size, x: Int, y: Int, counts: Counts, grade: Text = "" }
 
 fn is_clean(counts: Counts) -> Bool {
-  counts.agreements >= 30 * (counts.conflicts + counts.changes)
+  counts.agreements >= 30 * (counts.conflicts + counts.differences)
 }
 
 // Returns whether the two groups would break a ruling if ours moved right by x and down by y.

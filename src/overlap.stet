@@ -5,12 +5,13 @@ import ./geometry { Point }
 import ./rarity { Rarity }
 import ./scrap { Tile }
 
-// How two groups compare in one cell.
-pub type Match = no_evidence | agreement | conflict | change
+// How two groups compare in one cell. A disagreement is a conflict if it's within one version, and
+// otherwise a difference.
+pub type Match = no_evidence | agreement | conflict | difference
 
-// The game itself may explain a change, so it costs less than a conflict, which is someone's error.
+// The game itself may explain a difference, so it costs less than a conflict, which is an error.
 const conflict_cost = 40
-const change_cost = 20
+const difference_cost = 20
 
 // Both sides saw the cell in this version, and none of their scraps of it show the same tile.
 spec fn conflicts_in(ours: [Reading], theirs: [Reading], version: Str) -> Bool {
@@ -64,13 +65,13 @@ pub fn compare(ours: [Reading], theirs: [Reading]) -> Match {
     } else if a.version == b.version {
       result is :conflict
     } else {
-      result is :change
+      result is :difference
     }
   }
 
   if not is_known(ours) or not is_known(theirs) { return :no_evidence }
   if ours.any(reading => contradict(ours, theirs, reading.version)) { return :conflict }
-  if ours.any(reading => shows(theirs, reading.tile)) { :agreement } else { :change }
+  if ours.any(reading => shows(theirs, reading.tile)) { :agreement } else { :difference }
 }
 
 fn is_known(readings: [Reading]) -> Bool { readings.any(reading => reading.tile is not none) }
@@ -80,7 +81,7 @@ fn shows(readings: [Reading], tile: Tile?) -> Bool {
 }
 
 // Returns whether both sides saw the cell in this version, and have no tile in common there. So a
-// dispute inside one group isn't held against a newcomer that takes a side.
+// disagreement inside one group isn't held against a newcomer that takes a side.
 fn contradict(ours: [Reading], theirs: [Reading], version: Str) -> Bool {
   ours.any(a => is_witness(a, version))
     and theirs.any(b => is_witness(b, version))
@@ -97,7 +98,7 @@ fn is_witness(reading: Reading, version: Str) -> Bool {
 pub data Tally {
   agreements: Int = 0,
   conflicts: Int = 0,
-  changes: Int = 0,
+  differences: Int = 0,
   score: Int = 0,
   // The rarest tile that the two sides agree on.
   best_tile: Tile? = none,
@@ -111,9 +112,9 @@ pub fn Tally.add(edit self, ours: [Reading], theirs: [Reading], rarity: Rarity) 
   spec found = compare(ours, theirs)
   claim @agreements == old @agreements + if found is :agreement { 1 } else { 0 }
   claim @conflicts == old @conflicts + if found is :conflict { 1 } else { 0 }
-  claim @changes == old @changes + if found is :change { 1 } else { 0 }
+  claim @differences == old @differences + if found is :difference { 1 } else { 0 }
   claim if found is :conflict { @score == old @score - 40 }
-  claim if found is :change { @score == old @score - 20 }
+  claim if found is :difference { @score == old @score - 20 }
 
   // An agreement adds the weight of the rarest tile that both sides show.
   claim if found is :agreement {
@@ -136,9 +137,9 @@ pub fn Tally.add(edit self, ours: [Reading], theirs: [Reading], rarity: Rarity) 
       @conflicts += 1
       @score -= conflict_cost
     }
-    :change => {
-      @changes += 1
-      @score -= change_cost
+    :difference => {
+      @differences += 1
+      @score -= difference_cost
     }
     :agreement => {
       common =

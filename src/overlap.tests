@@ -10,7 +10,7 @@ test "a cell of one group is compared with a cell of another" {
   expect compare(readings_of("1?"), readings_of("1?")) == :no_evidence
   expect compare(readings_of("1T"), readings_of("2T")) == :agreement
   expect compare(readings_of("1T"), readings_of("1# 1T")) == :agreement
-  expect compare(readings_of("1T"), readings_of("1? 2#")) == :change
+  expect compare(readings_of("1T"), readings_of("1? 2#")) == :difference
   expect compare(readings_of("1T"), readings_of("1# 2T 2T")) == :conflict
 }
 
@@ -28,9 +28,9 @@ test "an overlap counts each kind of cell, and leaves out the unknown ones" {
     == Tally { agreements: 3, conflicts: 1, score: 2 + 2 + 13 - 40, best_tile: 'A' }
 }
 
-test "a difference between versions is a change, and not a conflict" {
+test "a difference between versions isn't counted as a conflict" {
   contact = contact_of([("1", "ab", 0, 0), ("2", "ac", 0, 0)]) else panic("they overlap")
-  expect contact.tally.changes == 1 and contact.tally.conflicts == 0
+  expect contact.tally.differences == 1 and contact.tally.conflicts == 0
 }
 
 test "the best contact is one that agrees" {
@@ -57,10 +57,10 @@ test "two groups are counted as the plain model counts them" (
   seen = model.sightings(board.pieces)
   for y in -2..=2 {
     for x in -2..=2 {
-      Tally { agreements, conflicts, changes, score, .. } =
+      Tally { agreements, conflicts, differences, score, .. } =
         tally(board, larger, smaller, Rarity.new(board), Point { x, y })
 
-      expect model.Counts { agreements, conflicts, changes, score }
+      expect model.Counts { agreements, conflicts, differences, score }
         == model.overlap_counts(seen, larger.id, smaller.id, x, y)
     }
   }

@@ -73,27 +73,27 @@ pub table verdict_words(verdict: Verdict) -> Str {
 }
 
 // A cell in which the scraps of a group disagree. `place` is its column and row in the group.
-pub data Dispute { group_number: Size, point: Point, place: Point, readings: List<Reading> }
+pub data Disagreement { group_number: Size, point: Point, place: Point, readings: List<Reading> }
 
-// Returns the disputes of every group, in reading order. Loose scraps that only lie on each other
-// aren't known to show the same spot, so they have none.
-pub fn disputes(board: Board) -> List<Dispute> {
-  var found = List<Dispute>()
+// Returns the disagreements of every group, in reading order. Loose scraps that only lie on each
+// other aren't known to show the same spot, so they have none.
+pub fn disagreements(board: Board) -> List<Disagreement> {
+  var found = List<Disagreement>()
   for (group_number, group) in board.numbered_groups() {
     area = board.area_of(group)
     for point, readings in board.survey(group.members, area) {
       if cell.has_disagreement(readings) {
-        found.push(Dispute { group_number, point, place: area.place_of(point), readings })
+        found.push(Disagreement { group_number, point, place: area.place_of(point), readings })
       }
     }
   }
 
-  found.sort_by(dispute => (dispute.group_number, dispute.place.y, dispute.place.x))
+  found.sort_by(each => (each.group_number, each.place.y, each.place.x))
   found
 }
 
 // Returns what the scraps show, as in "1.0 [T#] 1.1 [T]".
-pub fn Dispute.summary(self) -> Text {
+pub fn Disagreement.summary(self) -> Text {
   cell.known_versions(@readings)
     .sorted()
     .map(version => {

@@ -16,7 +16,7 @@ test "a cell is traced to every scrap that covers it, outvoted or hidden" {
 
 test "the record has the disagreements of locked scraps only" {
   layout = [("1", "ab c?", 5, 5), ("2", "aX Yd", 5, 5), ("1", "Z", 5, 6)]
-  expect disputes(board_of(layout)).is_empty()
-  expect disputes(locked(layout)).map(dispute => (dispute.place, dispute.summary()))
+  expect disagreements(board_of(layout)).is_empty()
+  expect disagreements(locked(layout)).map(each => (each.place, each.summary()))
     == [(Point { x: 2, y: 1 }, Text("1 [b] 2 [X]")), (Point { x: 1, y: 2 }, Text("1 [cZ] 2 [Y]"))]
 }

@@ -4,14 +4,15 @@ import extra/tui
 // A tile is known by the character that stands for it.
 pub type Tile = Char
 
-// These stand on a map where no tile can be shown, so no tile may use them.
+// These stand on a map where no tile can be shown, so no tile may use them. A map has the mark of a
+// conflict only where that's tied, but the screen marks every one.
 pub const unknown_mark: Char = '?'
-pub const tie_mark: Char = '!'
-pub const change_mark: Char = '≠'
+pub const conflict_mark: Char = '!'
+pub const difference_mark: Char = '≠'
 
 // A tile takes exactly one column, so that the rows of a map line up.
 pub fn is_tile(char: Char) -> Bool {
-  not [unknown_mark, tie_mark, change_mark].has(char)
+  not [unknown_mark, conflict_mark, difference_mark].has(char)
     and not char.is_space()
     and not char.is_unsafe_to_print()
     and tui.display_width("{char}") == 1

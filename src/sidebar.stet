@@ -8,7 +8,7 @@ import ./cell { Reading }
 import ./fit { Fit }
 import ./geometry { Point }
 import ./overlap { Tally }
-import ./provenance { Testimony }
+import ./provenance { Disagreement, Testimony }
 import ./scrap
 
 const muted = Style { dim: true }
@@ -23,9 +23,9 @@ pub fn show(app: App) {
     :inspecting(cursor) | :correcting(cursor) =>
       show_sources(app, cursor, app.board.readings_at(cursor))
     :reviewing(review) => {
-      dispute_list(review)
-      dispute = review.dispute()
-      show_sources(app, dispute.point, dispute.readings)
+      disagreement_list(review)
+      disagreement = review.disagreement()
+      show_sources(app, disagreement.point, disagreement.readings)
     }
     :listing_rulings(chosen) => ruling_list(app.board, chosen)
   }
@@ -73,11 +73,12 @@ fn fit_list(app: App, suggestions: Suggestions) {
   ui.panel("Fits for {app.piece().scrap.name}", height: :fill, () => {
     _ = ui.list("fits", fits.size, suggestions.chosen, index => ui.row(gap: 1, () => {
       Fit { contact, grade, .. } = fits[index]
-      ui.label("{contact.tally.score}", align: :right, width: :fixed(6))
+      Tally { score, conflicts, differences, .. } = contact.tally
+      ui.label("{score}", align: :right, width: :fixed(6))
       ui.label(app.board.pieces[contact.piece].scrap.name, width: :fill)
       if grade is not :ungraded { ui.label(grade.label) }
-      if contact.tally.conflicts > 0 { ui.label("{contact.tally.conflicts}{scrap.tie_mark}") }
-      if contact.tally.changes > 0 { ui.label("{contact.tally.changes}{scrap.change_mark}") }
+      if conflicts > 0 { ui.label("{conflicts}{scrap.conflict_mark}") }
+      if differences > 0 { ui.label("{differences}{scrap.difference_mark}") }
     }))
   })
 
@@ -102,17 +103,21 @@ fn ruling_list(board: Board, chosen: Size) {
   })
 }
 
-fn dispute_list(review: Review) {
-  disputes = review.disputes.value
-  ui.panel("Disagreement {review.chosen + 1} of {disputes.size}", height: :percent(45), () => {
+fn disagreement_list(review: Review) {
+  count = review.disagreements.value.size
+  ui.panel("Disagreement {review.chosen + 1} of {count}", height: :percent(45), () => {
     // Page Up and Page Down go to whatever has the focus, which has to be the sources.
-    _ = ui.list("disputes", disputes.size, review.chosen, takes_focus: false, index => {
-      dispute = disputes[index]
-      mark = if cell.has_conflict(dispute.readings) { scrap.tie_mark } else { scrap.change_mark }
-      place = "#{dispute.group_number} {dispute.place.x},{dispute.place.y}"
-      ui.label("{mark} {place.pad_end(9)} {dispute.summary()}")
+    _ = ui.list("disagreements", count, review.chosen, takes_focus: false, index => {
+      ui.label(disagreement_label(review.disagreements.value[index]))
     })
   })
+}
+
+fn disagreement_label(disagreement: Disagreement) -> Text {
+  Disagreement { group_number, place, readings, .. } = disagreement
+  mark = if cell.has_conflict(readings) { scrap.conflict_mark } else { scrap.difference_mark }
+  position = "#{group_number} {place.x},{place.y}"
+  "{mark} {position.pad_end(9)} {disagreement.summary()}"
 }
 
 fn show_sources(app: App, point: Point, readings: [Reading]) {
@@ -145,9 +150,9 @@ fn show_testimony(app: App, testimony: Testimony) {
 fn show_tally(app: App, tally: Tally) {
   ui.styled_text([
     Run { text: "{tally.agreements} agree  " },
-    count_run(tally.conflicts, scrap.tie_mark, canvas.conflict_style),
+    count_run(tally.conflicts, scrap.conflict_mark, canvas.conflict_style),
     Run { text: "  " },
-    count_run(tally.changes, scrap.change_mark, canvas.change_style),
+    count_run(tally.differences, scrap.difference_mark, canvas.difference_style),
     Run { text: "  score {tally.score}" },
   ])
 

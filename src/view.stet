@@ -99,7 +99,7 @@ fn help() {
     help_row("T ", canvas.agreement_style, "the selected group agrees with another here")
     help_row("T!", canvas.conflict_style, "scraps of one version conflict, and most show T")
     help_row("!!", canvas.conflict_style, "they conflict, and are tied")
-    help_row("≠≠", canvas.change_style, "game versions differ")
+    help_row("≠≠", canvas.difference_style, "game versions differ")
   })
 }
 

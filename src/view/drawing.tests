@@ -3,7 +3,7 @@ import extra/term_ui as ui
 import ../export
 import ../geometry { Point }
 import ./driver {
-  app_of, disputed, page_down, render, render_without_request, right, shift_tab, three_strips,
+  app_of, disagreeing, page_down, render, render_without_request, right, shift_tab, three_strips,
   type_keys,
 }
 
@@ -22,7 +22,7 @@ test "a scrap that's jumped to is in the middle, and a small slide doesn't scrol
   expect app.camera == Point { x: 53, y: 50 }
 }
 
-test "conflicts and changes are marked, and unknown cells aren't" {
+test "conflicts and differences are marked, and unknown cells aren't" {
   var app = app_of([("1", "abc?e", 0, 0), ("1", "aX?d?", 0, 0), ("2", "??Y??", 0, 0)])
   expect type_keys(edit app, "").contains("a !!≠≠d e")
   expect type_keys(edit app, "o").contains("a!≠de")
@@ -37,7 +37,7 @@ test "the sidebar says how well an overlap matches" {
 }
 
 test "the canvas can show one version at a time" {
-  var app = disputed()
+  var app = disagreeing()
   expect type_keys(edit app, "").contains("a b!≠≠")
   screen = type_keys(edit app, "v")
   expect screen.contains("Version 1 only") and screen.contains("a b!T ")
@@ -85,7 +85,7 @@ test "any key closes the help, and does nothing else" {
 
 test "every mode can be drawn on a tiny terminal" {
   size = each((1, 1), (20, 5), (35, 3))
-  var app = disputed(), session = ui.Session.new(size)
+  var app = disagreeing(), session = ui.Session.new(size)
   session.send_keys(each("", "a", "uf", "ufn\x1br", "i", "ic", "d", "?", "o"))
   frame = render(edit session, edit app)
   expect (frame.columns, frame.rows) == size

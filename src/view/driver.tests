@@ -56,7 +56,7 @@ pub fn three_strips() -> App {
   app_of([("1", "..ab", 0, 0), ("1", "ab..", 0, 30), ("1", "b..~", 0, 60)])
 }
 
-pub fn disputed() -> App {
+pub fn disagreeing() -> App {
   layout = [("1", "abT", 0, 0), ("1", "a#T", 0, 0), ("1", "ab?", 0, 0), ("2", "abW", 0, 0)]
   App.new(locked(layout), Legend.new())
 }

@@ -11,7 +11,7 @@ test "a fit is only a preview until it's accepted" {
   expect app.mode is :arranging and app.board == three_strips().board
 }
 
-test "the list of fits marks a single conflict or change" {
+test "the list of fits marks a single conflict or difference" {
   (version, mark) = each(("1", " 1! │"), ("2", " 1≠ │"))
   var app = app_of([("1", "abcdeX", 0, 0), (version, "abcdeY", 0, 9)])
   expect type_keys(edit app, "f").lines().any(line => line.contains(" B ") and line.ends_with(mark))

@@ -4,24 +4,24 @@ import ../app { App }
 import ../fixtures { board_of, locked, two_groups }
 import ../geometry { Point }
 import ../legend { Legend }
-import ./driver { app_of, crowded, disputed, listed, page_down, render, three_strips, type_keys }
+import ./driver { app_of, crowded, disagreeing, listed, page_down, render, three_strips, type_keys }
 
 fn hidden_and_mistyped() -> App {
   App.new(locked([("1", "~T?o", 0, 0), ("1", "~T*o", 0, 0), ("1", "~T#o", 0, 0)]), Legend.new())
 }
 
 test "the cursor traces a cell, and selects the scraps under it" {
-  var app = disputed()
+  var app = disagreeing()
   screen = type_keys(edit app, "i")
   expect screen.contains("1: b, majority") and screen.contains("2: b, agreed")
   expect screen.lines().any(line => line.contains("│ # B ") and line.contains("2,1"))
   expect type_keys(edit app, "\r\r").contains("Selected C.")
   expect type_keys(edit app, "j").contains("A gap")
-  expect app.board == disputed().board
+  expect app.board == disagreeing().board
 }
 
 test "sources that only lie on each other aren't passed off as locked" {
-  var loose = app_of([("1", "a", 0, 0), ("1", "a", 0, 0)]), joined = disputed()
+  var loose = app_of([("1", "a", 0, 0), ("1", "a", 0, 0)]), joined = disagreeing()
   expect type_keys(edit loose, "i").contains("These aren't all locked.")
   expect not type_keys(edit joined, "i").contains("These aren't all locked.")
 }
@@ -61,7 +61,7 @@ test "wherever the cursor goes, the sources start at the top and page to the end
 }
 
 test "the record of disagreements can be walked" {
-  var app = disputed()
+  var app = disagreeing()
   screen = type_keys(edit app, "d")
   expect screen.contains("! #1 2,1    1 [b#] 2 [b]") and screen.contains("≠ #1 3,1    1 [T] 2 [W]")
   expect type_keys(edit app, "j").contains("2: W, agreed")
@@ -72,7 +72,7 @@ test "the record of disagreements can be walked" {
 }
 
 test "the chosen disagreement is highlighted" {
-  var app = disputed(), session = ui.Session.new((80, 24))
+  var app = disagreeing(), session = ui.Session.new((80, 24))
   session.send_keys("dj")
   highlighted = ui.highlighted_text(render(edit session, edit app))
   expect highlighted.contains("#1 3,1") and not highlighted.contains("#1 2,1")

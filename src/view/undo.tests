@@ -2,7 +2,7 @@
 import ../app { App }
 import ../fixtures { memberships, positions }
 import ../geometry { Point }
-import ./driver { app_of, app_of_rows, disputed, three_strips, type_keys }
+import ./driver { app_of, app_of_rows, disagreeing, three_strips, type_keys }
 
 const all_keys = "hjklHJKL\t\t\r\r\r fffnrguXtidvozZ\x1b\x1b".char_list()
 
@@ -24,9 +24,9 @@ test "a run of slides is undone in one step, and can be redone" {
 }
 
 test "a removed scrap comes back in its group" {
-  var app = disputed()
+  var app = disagreeing()
   _ = type_keys(edit app, "XXXXzzzz")
-  expect app.board == disputed().board and app.rarity == disputed().rarity
+  expect app.board == disagreeing().board and app.rarity == disagreeing().rarity
 }
 
 test "whatever is typed, groups keep their shapes, and it can all be undone" (choices: List<u8>) {
