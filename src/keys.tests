@@ -252,6 +252,23 @@ test "a fit is placed as it was previewed, and moves only what's in its way" (
   }
 }
 
+test "with no scraps left, r still answers, and v keeps the version" {
+  var app = App.new(board_of([("1", "a", 0, 0)]), Legend.new())
+  press_keys(edit app, "vXvr")
+  expect app.message == "There are no rulings." and app.version == "1"
+  expect press(edit app, :char('f'), :plain) is none
+  expect press(edit app, :char('e'), :plain) is :export
+}
+
+// The program stays open if the work can't be saved.
+test "q only asks to quit, and leaves the message, the mode and a run of slides as they are" {
+  var app = App.new(board_of([("1", "a", 0, 0), ("1", "a", 0, 5)]), Legend.new())
+  press_keys(edit app, each("l", "t", "f", "i\r", "fnr"))
+  before = copy app
+  expect press(edit app, :char('q'), :plain) is :quit
+  expect app == before
+}
+
 test "a tidy that runs off the canvas halfway changes nothing" {
   layout: List<(Str, Str, Int, Int)> = List.filled(6, ("1", "a", 0, 999_999_996))
   var app = App.new(board_of(layout), Legend.new())
