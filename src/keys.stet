@@ -1,4 +1,4 @@
-// What each key does.
+// What each key does. `press` hands it to the function for the mode, which lists that mode's keys.
 import extra/tui { Key, Mods }
 import ./app { App, Assembly, Review, Suggestions, not_a_tile_message, off_canvas_message }
 import ./board { OffCanvas, changes_only_cell, keeps_locks, keeps_offsets }
@@ -43,84 +43,105 @@ pub fn press(edit app: App, key: Key, mods: Mods) -> Request? {
   }
 
   if replace(edit app.shows_help, false) { return none }
-  if copy app.mode is :assembling(run) {
-    if key is :escape | :char('q') { app.stop_assembly(run) }
-    if key != :char('q') { return none }
+
+  match copy app.mode {
+    // These modes take every key for themselves.
+    :assembling(run) => interrupt(edit app, run, key)
+    :correcting(cursor) => undoably(edit app, (edit own) => answer(edit own, cursor, key))
+
+    // These have the common keys as well as their own.
+    :arranging => common_key_or(edit app, key, (edit own) => arrange(edit own, key, mods))
+    :suggesting(suggestions) =>
+      common_key_or(edit app, key, (edit own) => choose_fit(edit own, suggestions, key, mods))
+    :inspecting(cursor) =>
+      common_key_or(edit app, key, (edit own) => inspect(edit own, cursor, key, mods))
+    :reviewing(review) =>
+      common_key_or(edit app, key, (edit own) => choose_disagreement(edit own, review, key, mods))
+    :listing_rulings(chosen) =>
+      common_key_or(edit app, key, (edit own) => choose_ruling(edit own, chosen, key, mods))
   }
-
-  // Any key answers `c`, even one that works in every other mode.
-  if app.mode is :correcting(_) {
-    press_undoably(edit app, key, mods, was_sliding: false)
-    return none
-  }
-
-  if key == :char('q') { return :quit }
-
-  app.message.clear()
-  previous_focus = app.focus()
-  was_sliding = replace(edit app.is_sliding, false)
-  rules_out = key is :char('n') and app.mode is :suggesting(_)
-  match key {
-    :char('o') => app.is_zoomed_out = not app.is_zoomed_out
-    :char('e') => return :export
-    :char('?') => app.shows_help = true
-    :char('z') => app.undo()
-    :char('Z') => app.redo()
-    :char('r') if app.mode is :arranging => app.list_rulings()
-    _ if app.board.pieces.is_empty() => {}
-    :char('f') if app.mode is :arranging => return :search
-    :char('v') => app.show_next_version()
-    else => press_undoably(edit app, key, mods, was_sliding)
-  }
-
-  app.follow(previous_focus)
-  if rules_out { :search } else { none }
 }
 
 spec fn cell_for(typed: Char) -> Char? {
   if typed == '?' { none } else { some(typed) }
 }
 
-// Every change to the board passes through here, so that it's whole and can be undone.
-fn press_undoably(edit app: App, key: Key, mods: Mods, was_sliding: Bool) {
-  claim key is :char('X')
-    or (key is :enter and old app.mode is :listing_rulings(_))
-    or (old app.board.rulings).is_prefix_of(app.board.rulings)
+// Acts on a key that's common to most modes, and leaves any other to the mode's own function.
+fn common_key_or(
+  edit app: App,
+  key: Key,
+  own_keys: fn(edit App) -> Request? fails OffCanvas,
+) -> Request? {
+  if key == :char('q') { return :quit }
 
+  app.message.clear()
+  previous_focus = app.focus()
+  was_sliding = replace(edit app.is_sliding, false)
+  var request: Request? = none
+  match key {
+    :escape => app.mode = :arranging
+    :char('?') => app.shows_help = true
+    :char('o') => app.is_zoomed_out = not app.is_zoomed_out
+    :char('v') => if not app.board.pieces.is_empty() { app.show_next_version() }
+    :char('z') => app.undo()
+    :char('Z') => app.redo()
+    :char('e') => request = :export
+    else => request = undoably(edit app, own_keys, was_sliding)
+  }
+
+  app.follow(previous_focus)
+  request
+}
+
+// Makes what a mode's own key does to the board one step for undo, or takes it all back if it would
+// go off the canvas. Undo, redo and `App.assemble` change the board too, and see to the history
+// themselves.
+fn undoably(
+  edit app: App,
+  act: fn(edit App) -> Request? fails OffCanvas,
+  was_sliding: Bool = false,
+) -> Request? {
   before = app.snapshot()
-  press_in_mode(edit app, key, mods) catch OffCanvas {} {
+  request = act(edit app) catch OffCanvas {} {
     app.restore(before)
-    return app.say(off_canvas_message)
+    app.say(off_canvas_message)
+    return none
   }
 
   if app.board != before.board and not (was_sliding and app.is_sliding) {
     app.history.record(before)
   }
+
+  request
 }
 
-fn press_in_mode(edit app: App, key: Key, mods: Mods) {
-  if key is :escape and app.mode is not :correcting(_) {
-    app.mode = :arranging
-    return
-  }
-
-  match copy app.mode {
-    :arranging => arrange(edit app, key, mods)
-    :suggesting(suggestions) => choose_fit(edit app, suggestions, key, mods)
-    :inspecting(cursor) => inspect(edit app, cursor, key, mods)
-    :correcting(cursor) => answer(edit app, cursor, key)
-    :reviewing(review) => choose_disagreement(edit app, review, key, mods)
-    :listing_rulings(chosen) => choose_ruling(edit app, chosen, key, mods)
-    :assembling(_) => panic("a run's keys don't get this far")
-  }
+fn interrupt(edit app: App, run: Assembly, key: Key) -> Request? {
+  if key is :escape | :char('q') { app.stop_assembly(run) }
+  if key is :char('q') { :quit } else { none }
 }
 
-fn arrange(edit app: App, key: Key, mods: Mods) {
-  if direction(key, mods) is some(shift) { return app.slide(shift) }
+fn answer(edit app: App, cursor: Point, key: Key) -> Request? {
+  app.mode = :inspecting(cursor)
+  match key {
+    :char(typed) => app.correct(cursor, typed)
+    :escape => app.message.clear()
+    else => app.say(not_a_tile_message)
+  }
+
+  none
+}
+
+fn arrange(edit app: App, key: Key, mods: Mods) -> Request? {
+  claim key is :char('X') or keeps_offsets(old app.board.pieces, app.board.pieces)
+  claim key is :char('u' | 'X') or keeps_locks(old app.board.pieces, app.board.pieces)
+  claim key is :char('X') or app.board.rulings == old app.board.rulings
 
   match key {
+    :char('r') => app.list_rulings()
+    _ if app.board.pieces.is_empty() => {}  // The other keys need a selected scrap.
     :tab => app.select_next(if mods.has_shift { -1 } else { 1 })
     :char('g') => app.select_next_group()
+    :char('f') => return :search
     :char('t') => app.tidy()
     :char('i') => app.inspect()
     :char('d') => app.review()
@@ -128,54 +149,63 @@ fn arrange(edit app: App, key: Key, mods: Mods) {
     :enter => app.lock()
     :char('u') => app.unlock()
     :char('X') => app.remove()
-    else => {}
+    else => if direction(key, mods) is some(shift) { app.slide(shift) }
   }
+
+  none
 }
 
-fn choose_fit(edit app: App, suggestions: Suggestions, key: Key, mods: Mods) {
-  if list_step(key, mods) is some(step) {
-    chosen = (suggestions.chosen + step).floor_mod(suggestions.fits.size)
-    return app.preview(suggestions.fits, chosen)
-  }
+fn choose_fit(edit app: App, suggestions: Suggestions, key: Key, mods: Mods) -> Request? {
+  claim keeps_offsets(old app.board.pieces, app.board.pieces)
+  claim keeps_locks(old app.board.pieces, app.board.pieces)
+  claim (old app.board.rulings).is_prefix_of(app.board.rulings)
 
   match key {
     :enter => app.accept(suggestions, locks: true)
     :char(' ') => app.accept(suggestions, locks: false)
-    :char('n') => app.rule_out(suggestions)
-    else => {}
+    :char('n') => {
+      app.rule_out(suggestions)
+      return :search
+    }
+    else => if list_step(key, mods) is some(step) {
+      app.preview(suggestions.fits, (suggestions.chosen + step).floor_mod(suggestions.fits.size))
+    }
   }
+
+  none
 }
 
-fn inspect(edit app: App, cursor: Point, key: Key, mods: Mods) {
-  if direction(key, mods) is some(shift) { app.mode = :inspecting(cursor.plus(shift)) }
-  if key is :enter { app.select_at(cursor) }
-  if key is :char('c') { app.ask_for_tile(cursor) }
-}
-
-fn answer(edit app: App, cursor: Point, key: Key) {
-  app.mode = :inspecting(cursor)
+fn inspect(edit app: App, cursor: Point, key: Key, mods: Mods) -> Request? {
   match key {
-    :char(typed) => app.correct(cursor, typed)
-    :escape => app.message.clear()
-    else => app.say(not_a_tile_message)
+    :enter => app.select_at(cursor)
+    :char('c') => app.ask_for_tile(cursor)
+    else => if direction(key, mods) is some(shift) { app.mode = :inspecting(cursor.plus(shift)) }
   }
+
+  none
 }
 
-fn choose_disagreement(edit app: App, review: Review, key: Key, mods: Mods) {
-  if list_step(key, mods) is some(step) {
-    chosen = (review.chosen + step).floor_mod(review.disagreements.value.size)
-    app.show_disagreement(Review { ..review, chosen })
+fn choose_disagreement(edit app: App, review: Review, key: Key, mods: Mods) -> Request? {
+  match key {
+    :enter | :char('i') => app.inspect()
+    else => if list_step(key, mods) is some(step) {
+      chosen = (review.chosen + step).floor_mod(review.disagreements.value.size)
+      app.show_disagreement(Review { ..review, chosen })
+    }
   }
 
-  if key is :enter | :char('i') { app.inspect() }
+  none
 }
 
-fn choose_ruling(edit app: App, chosen: Size, key: Key, mods: Mods) {
-  if list_step(key, mods) is some(step) {
-    app.mode = :listing_rulings((chosen + step).floor_mod(app.board.rulings.size))
+fn choose_ruling(edit app: App, chosen: Size, key: Key, mods: Mods) -> Request? {
+  match key {
+    :enter => app.take_back(chosen)
+    else => if list_step(key, mods) is some(step) {
+      app.mode = :listing_rulings((chosen + step).floor_mod(app.board.rulings.size))
+    }
   }
 
-  if key is :enter { app.take_back(chosen) }
+  none
 }
 
 fn list_step(key: Key, mods: Mods) -> Int? {
