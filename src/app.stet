@@ -11,6 +11,7 @@ import ./overlap { Contact }
 import ./provenance { Disagreement }
 import ./rarity { Rarity }
 import ./scrap { Tile, unknown_mark }
+import ./search
 import ./transcript
 
 // How far the point of interest may stray from the middle of the screen before the canvas scrolls.
@@ -171,7 +172,7 @@ fn App.lock_to(edit self, contact: Contact) {
 pub fn App.suggest(edit self) {
   claim @board == old @board
 
-  fits = fit.suggest(@board, @group(), @rarity)
+  fits = search.suggest(@board, @group(), @rarity)
   if fits.is_empty() { return @say("Nothing fits it yet.") }
 
   previous_focus = @focus()
@@ -214,7 +215,7 @@ pub fn App.assemble(edit self, run: Assembly) {
     identical(app.board, old @board)
       and app.selected == old @selected
       and chosen.grade is :sure
-      and any fit.suggest(board, group, rarity) returned fits {
+      and any search.suggest(board, group, rarity) returned fits {
         identical(board, app.board)
           and app.board.pieces.get(app.selected)?.group == group.id
           and is_whole_group(board.pieces, group)
@@ -225,7 +226,7 @@ pub fn App.assemble(edit self, run: Assembly) {
 
   if run.outcome is not none { return @stop_assembly(run) }
 
-  fits = fit.suggest(@board, @group(), @rarity)
+  fits = search.suggest(@board, @group(), @rarity)
   if fits.is_empty() or fits[0].grade is not :sure {
     outcome = if run.locks == 0 { "No fit is sure." } else { run.summary() }
     return @show_assembly(Assembly { locks: run.locks, outcome })

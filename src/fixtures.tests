@@ -1,9 +1,12 @@
 // Short ways to make scraps, boards and readings in tests.
 import ./board { Board, Piece, Ruling }
 import ./cell { Reading }
+import ./fit { Fit }
 import ./geometry { Point }
 import ./model
+import ./rarity { Rarity }
 import ./scrap { Scrap }
+import ./search
 
 // The rows are separated by spaces.
 pub fn scrap_of(name: Str, version: Str, rows: Str) -> Scrap {
@@ -41,6 +44,10 @@ pub fn positions(board: Board) -> List<(Int, Int)> {
 
 // Returns the members of each group, with the largest group first.
 pub fn memberships(board: Board) -> List<List<Size>> { board.groups().map(group => group.members) }
+
+pub fn fits_for_first(board: Board) -> List<Fit> {
+  search.suggest(board, board.group_of(0), Rarity.new(board))
+}
 
 // Reads words such as "1T 2?", which are each a version and a tile.
 pub fn readings_of(words: Str) -> List<Reading> {

@@ -10,8 +10,8 @@ import extra/term_ui as ui
 import ./app { App }
 import ./archive { Archive }
 import ./board { Board }
-import ./fit
 import ./folder { Failure }
+import ./search
 import ./view
 
 // Assembles a lost game's map from scraps of transcribed screenshots.
@@ -71,7 +71,7 @@ fn Session.export(edit self, path: Path) {
 
 fn Session.show(edit self, path: Path) {
   // These can take longer than `time_to_stop`, and no timer fires meanwhile.
-  claim before fit.suggest(_, _, _) { Session.try_to_save called }
+  claim before search.suggest(_, _, _) { Session.try_to_save called }
   claim before folder.export_map(_, _) { Session.try_to_save called }
 
   if view.show(edit @app) is some(request) {

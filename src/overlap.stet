@@ -174,6 +174,26 @@ pub fn tally(
 // Another group that a group overlaps, named by one of its pieces.
 pub data Contact { piece: Size, tally: Tally }
 
+// Returns the contact that our group would make if it moved by `shift`. It's named after the piece
+// that most of our group would lie on.
+pub fn contact_at(
+  board: Board,
+  ours: Group,
+  theirs: Group,
+  shift: Point,
+  rarity: Rarity,
+) -> Contact {
+  claim theirs.members.has(result.piece)
+  claim result.tally == tally(board, ours, theirs, rarity, shift)
+
+  areas = ours.members.map(index => board.pieces[index].area().moved(shift))
+  piece = theirs.best_member(index => {
+    areas.sum(area => area.shared_cells(board.pieces[index].area()))
+  })
+
+  Contact { piece, tally: tally(board, ours, theirs, rarity, shift) }
+}
+
 // Returns the best match among the groups that this one overlaps. One that agrees somewhere comes
 // first, since only that can be locked.
 pub fn best_contact(board: Board, group: Group, rarity: Rarity) -> Contact? {
