@@ -27,8 +27,8 @@ pub fn suggest(board: Board, ours: Group, rarity: Rarity) -> List<Fit> {
   var sheets = List<Sheet>()
   for theirs in others { sheets.push(Sheet.new(board, theirs, edit their_kinds)) }
 
-  unit = our_sheet.score_unit()
-  worths = cores.map(our_kinds.readings, kind => their_kinds.worths_against(kind, rarity, unit))
+  packing = our_sheet.packing()
+  worths = cores.map(our_kinds.readings, kind => their_kinds.worths_against(kind, rarity, packing))
   found = cores.map(List.filled_by(sheets.size, other => other), other => {
     ruled_out = board.ruled_out_shifts(ours, others[other])
     shortlist = Shortlist.new(other, our_sheet, sheets[other], worths, ruled_out)

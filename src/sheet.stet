@@ -2,8 +2,8 @@
 import ./board { Board, Group }
 import ./cell { Reading }
 import ./geometry { Point, Rect }
-import ./grade
 import ./overlap { Tally }
+import ./packing { Packing }
 import ./rarity { Rarity }
 
 // A group's known cells, row by row. Columns count from the left of its area.
@@ -21,11 +21,8 @@ pub fn Sheet.new(board: Board, group: Group, edit kinds: Kinds) -> Sheet {
   Sheet { area, rows }
 }
 
-// No overlap with this sheet has a margin of half this much, even if all its cells conflict.
-pub fn Sheet.score_unit(self) -> Int {
-  worst = grade.margin(Tally { conflicts: @rows.sum(row => row.size) })
-  2 * (worst.abs() + 1)
-}
+// Returns a packing with room for any overlap with this sheet.
+pub fn Sheet.packing(self) -> Packing { Packing.new(@rows.sum(row => row.size)) }
 
 // Cells with the same tiles in the same versions are of one kind. The score for each pair of kinds
 // is worked out once, and the search only looks scores up. A large group can have thousands of
@@ -46,19 +43,20 @@ fn Kinds.number(edit self, readings: [Reading]) -> Size? {
   key.dedup()
   if @numbers.get(key) is some(number) { return number }
 
+  // A kind stands for many cells, so its readings are from no one piece. Any will do, since a tally
+  // looks only at versions and tiles.
   number = @readings.size
   @readings.push(key.map(((version, tile)) => Reading { piece: 0, version, tile }))
   @numbers[key] = number
   number
 }
 
-// A pair of cells is worth its score in large units, plus its margin. So the search adds up both
-// in one sum, where two sums would take it up to half as long again.
-pub fn Kinds.worths_against(self, ours: [Reading], rarity: Rarity, unit: Int) -> List<Int> {
+// Returns the packed score and margin of one of our cells on each of these kinds.
+pub fn Kinds.worths_against(self, ours: [Reading], rarity: Rarity, packing: Packing) -> List<Int> {
   @readings.map(theirs => {
     var tally = Tally {}
     tally.add(ours, theirs, rarity)
-    tally.score * unit + grade.margin(tally)
+    packing.pack(tally)
   })
 }
 
@@ -71,7 +69,7 @@ pub fn score_every_shift(
   worths: [List<Int>],
   report: fn(Point, Int, Int),
 ) {
-  unit = ours.score_unit()
+  packing = ours.packing()
   last_column = ours.area.width() - 1
   aligned = theirs.area.corner().minus(ours.area.corner())
   for down in 1 - ours.rows.size..theirs.rows.size {
@@ -84,10 +82,8 @@ pub fn score_every_shift(
     }
 
     for index, total in totals {
-      if total > unit / 2 {
-        score = (total + unit / 2) / unit
-        report(aligned.plus(Point { x: index - last_column, y: down }), score, total - score * unit)
-      }
+      (score, margin) = packing.unpack(total) else continue
+      report(aligned.plus(Point { x: index - last_column, y: down }), score, margin)
     }
   }
 }
