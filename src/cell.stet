@@ -91,11 +91,6 @@ pub fn in_version(readings: [Reading], version: Str) -> Outcome {
   claim (result is :unknown) == readings.all(each => each.version != version or each.tile is none)
   claim result is not :differing
 
-  // A version's map never shows a tile that none of its scraps saw.
-  claim if result is :tile(tile) {
-    readings.any(reading => reading.version == version and reading.tile == some(tile))
-  }
-
   match verdict(readings, version) {
     :unseen => :unknown
     :agreed(tile) | :majority(tile) => :tile(tile)

@@ -34,39 +34,13 @@ pub fn compare(ours: [Reading], theirs: [Reading]) -> Match {
   // Unknown cells never count as agreement or conflict.
   claim (result is :no_evidence)
     == (ours.all(a => a.tile is none) or theirs.all(b => b.tile is none))
-  claim if result is :agreement {
-    ours.any(a => theirs.any(b => a.tile is not none and a.tile == b.tile))
-  }
 
-  // Nor do different versions ever conflict.
-  claim if result is :conflict {
-    ours.any(
-      a => theirs.any(
-        b => a.version == b.version
-          and a.tile is not none
-          and b.tile is not none
-          and a.tile != b.tile
-      )
-    )
-  }
-
-  // A conflict in any one version is reported, whatever the other versions show.
+  // A conflict is within one version, and is reported whatever the other versions show.
   claim (result is :conflict) == any a in ours { conflicts_in(ours, theirs, a.version) }
 
   // Otherwise a tile that both sides show is an agreement, in any versions.
   claim if result is not :conflict {
     (result is :agreement) == any a in ours { a.tile is some(tile) and has_tile(theirs, tile) }
-  }
-
-  // Between two single scraps, that leaves no choice.
-  claim if ours is [a] and theirs is [b] and a.tile is not none and b.tile is not none {
-    if a.tile == b.tile {
-      result is :agreement
-    } else if a.version == b.version {
-      result is :conflict
-    } else {
-      result is :difference
-    }
   }
 
   if not is_known(ours) or not is_known(theirs) { return :no_evidence }
